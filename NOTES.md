@@ -1,0 +1,13 @@
+# Notes
+
+## Open questions
+- **May the header's fields be quoted?** SPEC.md unquotes the fields of "a line", but calls "any other first line" a bad header. The program unquotes the header like any other line, so `"id","neighborhood",…` is accepted, as spreadsheets write it.
+
+## Rules that must always hold
+1. Only outliers are trimmed, the farthest first, and a neighborhood never loses more than a fifth of its sales (P1).
+2. A price is adjusted to the nearest unit, and a sale whose price would vanish is refused, never studied (P2).
+3. Every figure is exact, however large the amounts, and none is published from fewer sales than the minimum (P4).
+4. A verdict always agrees with the figure that's printed beside it (P3, R11).
+5. No sale is lost or counted twice (P5).
+6. With no trimming, the order of the sales makes no difference (P6).
+7. Bad arguments or bad input never yield a report, or a part of one (P7).
