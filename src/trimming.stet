@@ -1,0 +1,132 @@
+// Which of a neighborhood's sales are trimmed as outliers (R5 to R7).
+import ./median { DoubledMedian, doubled_distance, doubled_median, gap, m2_of }
+import ./ratios { Ratio }
+
+// R6's t, which is twice the fence factor, or 0 for no trimming.
+pub type DoubledFactor = Int where it == 0 or it == 3 or it == 6
+
+// R6's qj. The spec's xk is `ascending[k - 1]`.
+pub spec fn q(ascending: [Int], j: Int) -> Int {
+  k = j * (ascending.size + 1) / 4
+  f = j * (ascending.size + 1) % 4
+  (4 - f) * (ascending.get(k - 1) else 0) + f * (ascending.get(k) else 0)
+}
+
+// R6
+pub spec fn is_outlier(r: Int, q1: Int, q3: Int, t: Int) -> Bool {
+  8 * r < 2 * q1 - t * (q3 - q1) or 8 * r > 2 * q3 + t * (q3 - q1)
+}
+
+// R7's order, on two positions: the farther from the median goes first, and in a tie the earlier.
+pub spec fn precedes(ratios: [Int], m2: Int, a: Int, b: Int) -> Bool {
+  gap_a = gap(ratios.get(a) else 0, m2)
+  gap_b = gap(ratios.get(b) else 0, m2)
+  gap_a > gap_b or (gap_a == gap_b and a < b)
+}
+
+// Takes a neighborhood's ratios in input order, and returns the positions of those to trim.
+pub fn trimmed_positions(ratios: [Ratio], t: DoubledFactor) -> List<Int> {
+  // P1
+  spec n = ratios.size
+  spec q1 = q(ratios.sorted(), 1)
+  spec q3 = q(ratios.sorted(), 3)
+  spec m2 = m2_of(ratios.sorted())
+  claim result.size <= n / 5
+  claim every at in result { 0 <= at < n }
+  claim result.all_distinct(at => at)
+  claim if t == 0 or n / 5 == 0 { result.is_empty() }
+  claim if t != 0 and n / 5 >= 1 {
+    every at in 0..n {
+      result.has(at)
+        == (is_outlier(ratios[at], q1, q3, t)
+          and range_list(0, n).count(
+            other => is_outlier(ratios[other], q1, q3, t) and precedes(ratios, m2, other, at)
+          ) < n / 5)
+    }
+  }
+
+  cap = ratios.size / 5
+  if t == 0 or cap == 0 { return [] }
+
+  ascending = ratios.sorted()
+  lower_quartile = quadrupled_quartile(ascending, 1)
+  upper_quartile = quadrupled_quartile(ascending, 3)
+  outliers = outlier_positions(ratios, lower_quartile, upper_quartile, t)
+  var ranked = farthest_first(outliers, ratios, doubled_median(ascending))
+
+  // As many outliers precede each one as its index in `ranked`, so the first `cap` are P1's.
+  prove every index, at in ranked {
+    range_list(0, n)
+        .count(other => is_outlier(ratios[other], q1, q3, t) and precedes(ratios, m2, other, at))
+      == index
+  } by {
+    count_among_outliers(ratios, q1, q3, t, m2, at)
+  }
+
+  prove every at in 0..n { ranked.has(at) == is_outlier(ratios[at], q1, q3, t) }
+
+  ranked.truncate(cap)
+  ranked
+}
+
+fn quadrupled_quartile(ascending: [Ratio], quarter: Int) -> Int {
+  require ascending.size >= 5, quarter == 1 or quarter == 3
+  claim result == q(ascending, quarter)
+
+  place = quarter * (ascending.size + 1)
+  below = ascending[place / 4 - 1]
+  above = ascending[place / 4]
+  4 * below + place % 4 * (above - below)
+}
+
+fn outlier_positions(ratios: [Ratio], q1: Int, q3: Int, t: DoubledFactor) -> List<Int> {
+  claim result == range_list(0, ratios.size).filter(at => is_outlier(ratios[at], q1, q3, t))
+
+  // The fences are in eighths of a millionth, which outgrows an Int.
+  reach = t * (i128(q3) - q1)
+  lower_fence = 2 * i128(q1) - reach
+  upper_fence = 2 * i128(q3) + reach
+
+  var positions = List<Int>()
+  for at, ratio in ratios {
+    invariant positions == range_list(0, at).filter(done => is_outlier(ratios[done], q1, q3, t))
+
+    if not lower_fence <= 8 * ratio <= upper_fence { positions.push(at) }
+  }
+
+  positions
+}
+
+// Puts positions in R7's order.
+fn farthest_first(positions: [Int], ratios: [Ratio], median: DoubledMedian) -> List<Int> {
+  proved require every at in positions { 0 <= at < ratios.size }
+  proved require positions.all_distinct(at => at)
+  claim is_permutation(result, positions)
+  claim every index, at in result {
+    positions.count(other => precedes(ratios, median, other, at)) == index
+  }
+
+  ranked = positions.sorted_by(at => (-doubled_distance(ratios[at], median), at))
+  prove ranked.all_distinct(at => at)
+  prove every index, at in ranked {
+    ranked.count(other => precedes(ratios, median, other, at)) == index
+  } by {
+    count_of_prefix(ranked, index, other => precedes(ratios, median, other, at))
+  }
+
+  ranked
+}
+
+proof fn count_of_prefix(items: [Int], size: Int, passes: fn(Int) -> Bool) {
+  require 0 <= size <= items.size, every index, item in items { passes(item) == (index < size) }
+  claim items.count(passes) == size
+}
+
+proof fn count_among_outliers(ratios: [Int], q1: Int, q3: Int, t: Int, m2: Int, at: Int) {
+  require 0 <= at < ratios.size
+  claim range_list(0, ratios.size)
+      .filter(other => is_outlier(ratios[other], q1, q3, t))
+      .count(other => precedes(ratios, m2, other, at))
+    == range_list(0, ratios.size)
+      .count(other => is_outlier(ratios[other], q1, q3, t) and precedes(ratios, m2, other, at))
+}
