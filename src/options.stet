@@ -1,0 +1,108 @@
+// The command line. It's parsed by hand, since std/cli accepts forms that SPEC.md refuses, such as
+// `--min=3`, `--` and `--help`, and refuses values that it allows.
+import system { Setting }
+import ./fields { parse_date, parse_integer }
+import ./ratios { Rate, StudyDate }
+import ./trimming { DoubledFactor }
+import ./verdicts { CodLimit }
+
+pub type Minimum = Int where 1 <= it <= 1_000_000
+
+pub data Options {
+  date: StudyDate,
+  rate: Rate,
+  trim: DoubledFactor,
+  minimum: Minimum,
+  cod_limit: CodLimit,
+  lists_trimmed: Bool,
+  file: Path?,  // This is none for standard input.
+}
+
+pub type UsageError =
+  | unknown_option
+  | repeated_option(Option)
+  | second_file
+  | missing_value(Option)
+  | bad_value(Option)
+  | missing_date
+
+pub table Option | takes: Str {
+  date           | "a real date from 1900 to 2199, as YYYY-MM-DD"
+  rate           | "an integer from -500 to 500"
+  trim           | "none, 1.5 or 3"
+  min            | "an integer from 1 to 1000000"
+  cod            | "an integer from 5 to 100"
+  trimmed        | "no value"
+}
+
+// An argument's own text is left out, so that the message is always one line with one code.
+pub fn UsageError.message(self) -> Text {
+  match self {
+    :unknown_option => "bad-option: the options are --{Option.all.map(o => o.name).join(", --")}"
+    :repeated_option(option) => "bad-option: --{option.name} is given twice"
+    :second_file => "bad-option: only one FILE can be read"
+    :missing_value(option) => "missing-value: --{option.name} takes {option.takes}"
+    :bad_value(option) => "bad-value: --{option.name} takes {option.takes}"
+    :missing_date => "missing-date: --date YYYY-MM-DD is required"
+  }
+}
+
+// Fails with the leftmost mistake.
+pub fn parse(arguments: [Setting]) -> Options {
+  var date: StudyDate? = none, rate: Rate = 0, trim: DoubledFactor = 3
+  var minimum: Minimum = 5, cod_limit: CodLimit = 15
+  var file: Path? = none, has_operand = false
+  var given = List<Option>(), at = 0
+  while at < arguments.size {
+    argument = arguments[at]
+    at += 1
+    if argument == "-" or not argument.starts_with("-") {
+      if has_operand { fail UsageError.second_file }
+      has_operand = true
+      if argument != "-" { file = "{argument}" }
+      continue
+    }
+
+    option = option_named(argument) else fail UsageError.unknown_option
+    if given.has(option) { fail UsageError.repeated_option(option) }
+    given.push(option)
+    if option is :trimmed { continue }
+
+    value: Str = arguments.get(at) else fail UsageError.missing_value(option)
+    at += 1
+    bad_value = UsageError.bad_value(option)
+    match option {
+      :date => date = parse_date(value) else fail bad_value
+      :rate => rate = parse_rate(value) else fail bad_value
+      :trim => trim = parse_trim(value) else fail bad_value
+      :min => minimum = parse_minimum(value) else fail bad_value
+      :cod => cod_limit = parse_cod_limit(value) else fail bad_value
+      :trimmed => never
+    }
+  }
+
+  Options {
+    date: date else fail UsageError.missing_date,
+    rate,
+    trim,
+    minimum,
+    cod_limit,
+    lists_trimmed: given.has(:trimmed),
+    file,
+  }
+}
+
+fn option_named(argument: Str) -> Option? { Option.from_name(try argument.strip_prefix("--")) }
+
+fn parse_rate(value: Str) -> Rate? { Rate.of(try parse_integer(value)) }
+
+fn parse_minimum(value: Str) -> Minimum? { Minimum.of(try parse_integer(value)) }
+
+fn parse_cod_limit(value: Str) -> CodLimit? { CodLimit.of(try parse_integer(value)) }
+
+table parse_trim(value: Str) -> DoubledFactor? {
+  "none" => 0
+  "1.5"  => 3
+  "3"    => 6
+  else   => none
+}

@@ -1,0 +1,63 @@
+import system
+
+fn parse_line(line: Str) -> Options { parse(line.words().map(word => system.any_setting(word))) }
+
+test "only the date is required" {
+  options = parse_line("--date 2024-01-01")
+  expect "{options.date}" == "2024-01-01"
+  expect (options.rate, options.trim, options.minimum, options.cod_limit) == (0, 3, 5, 15)
+  expect not options.lists_trimmed and options.file is none
+}
+
+test "arguments come in any order" {
+  options =
+    parse_line("--cod 100 --trimmed in.csv --rate -500 --min 1000000 --trim 3 --date 2024-01-01")
+  expect (options.rate, options.trim, options.minimum, options.cod_limit)
+    == (-500, 6, 1_000_000, 100)
+  expect options.lists_trimmed and options.file is not none
+}
+
+test "the other end of each range is allowed, and a dash is standard input" {
+  options = parse_line("- --date 2024-01-01 --rate 500 --trim none --min 1 --cod 5")
+  expect (options.rate, options.trim, options.minimum, options.cod_limit) == (500, 0, 1, 5)
+  expect options.file is none
+}
+
+test "a value that's malformed or out of range is refused" {
+  for value in ["501", "-501", "+1", "-0", "01"] {
+    expect parse_line("--rate {value}") fails :bad_value(:rate)
+  }
+
+  for value in ["0", "6", "3.0", "None"] {
+    expect parse_line("--trim {value}") fails :bad_value(:trim)
+  }
+
+  for value in ["0", "-1", "05", "1000001"] {
+    expect parse_line("--min {value}") fails :bad_value(:min)
+  }
+
+  for value in ["4", "101", "015"] { expect parse_line("--cod {value}") fails :bad_value(:cod) }
+}
+
+test "the argument after a value option is always its value" {
+  expect parse_line("--date --trimmed") fails :bad_value(:date)
+  expect parse_line("--date") fails :missing_value(:date)
+}
+
+test "other parsers' conventions are unknown options" {
+  expect parse_line(each("--", "--help", "-min", "--min=3", "--MIN", "-5")) fails :unknown_option
+}
+
+test "nothing may be given twice" {
+  expect parse_line("--trimmed --trimmed") fails :repeated_option(:trimmed)
+  expect parse_line(
+    each("--min 1 --min 1", "--min 1 --min x", "--min 1 --min")
+  ) fails :repeated_option(:min)
+  expect parse_line(each("a b", "- a", "a -", "- -")) fails :second_file
+}
+
+test "the leftmost mistake is reported, and a missing date last" {
+  expect parse_line("--min 0 --what") fails :bad_value(:min)
+  expect parse_line("--what --min 0") fails :unknown_option
+  expect parse_line("--min 1") fails :missing_date
+}
