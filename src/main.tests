@@ -1,11 +1,13 @@
 // These tests run the real main on a simulated machine.
+import random
 import server/scenarios { CommandResult, run_command, start_command }
+import ./model
 
 const header = "id,neighborhood,date,price,assessed\n"
 const report_header = "neighborhood,sales,trimmed,used,median,cod,prd,uniformity,equity\n"
 
 // Runs the tool on a machine where `input` is both standard input and the file sales.csv.
-fn run_tool(arguments: Str, input: Str) -> CommandResult {
+fn run_tool(arguments: Str, input: [u8]) -> CommandResult {
   var outcome = CommandResult {}
   scenarios.run(main, autostart: false, files: [("sales.csv", input)], () => {
     outcome =
@@ -156,4 +158,100 @@ test "output that can't be written exits with 3" with scenarios {
     process.close_output()
     expect process.wait_for_exit(1m) == 3
   })
+}
+
+// Most sales are alike, so that there are outliers on both sides, ties among them, and often more
+// of them than the cap.
+fn random_rows(edit rng: random.Rng) -> List<model.Row> {
+  names = ["b", "B", "B", "B", "a-1", "a-1"]
+  assessments =
+    List.filled(6, 100_000) + [50_000, 150_000, 60_000 + rng.below(80_000), 1 + rng.below(999_999)]
+  is_varied = rng.below(2) == 0
+  List.filled_by(rng.below(40), index => model.Row {
+    id: "s{100 - index}",
+    neighborhood: names[rng.below(names.size)],
+    year: if is_varied { 2023 + rng.below(2) } else { 2023 },
+    month: if is_varied { 1 + rng.below(12) } else { 12 },
+    price: if is_varied { 90_000 + rng.below(20_000) } else { 100_000 },
+    assessed: assessments[rng.below(assessments.size)],
+  })
+}
+
+fn input_of(rows: [model.Row]) -> Text {
+  lines = rows.map(
+    row => "{row.id},{row.neighborhood},{row.year}-{row.month.zero_pad(2)}-28,{row.price},{row.assessed}\n"
+  )
+  header + lines.join("")
+}
+
+table Factor | text: Str | t: Int {
+  off        | "none"    | 0
+  inner      | "1.5"     | 3
+  outer      | "3"       | 6
+}
+
+type SmallMinimum = Int where 1 <= it <= 8
+type AnyRate = Int where -500 <= it <= 500
+type AnyCod = Int where 5 <= it <= 100
+
+test "both outputs match the model's" (
+  seed: u64,
+  rate: AnyRate,
+  factor: Factor,
+  min: SmallMinimum,
+  cod: AnyCod,
+) with scenarios {
+  var rng = random.new(seed)
+  rows = random_rows(edit rng)
+  choices = model.Choices { rate, t: factor.t, min, cod }
+  arguments = "--date 2024-01-15 --rate {rate} --trim {factor.text} --min {min} --cod {cod}"
+  expect run_tool(arguments, input_of(rows))
+    == CommandResult { stdout: model.report(rows, choices) }
+  expect run_tool("{arguments} --trimmed", input_of(rows))
+    == CommandResult { stdout: model.trimmed_list(rows, choices) }
+}
+
+test "P5: the counts add up, across each line and down each column" (seed: u64, factor: Factor)
+    with scenarios {
+  var rng = random.new(seed)
+  rows = random_rows(edit rng)
+  report = run_tool("--date 2024-01-15 --trim {factor.text}", input_of(rows)).stdout
+  counts = report.lines()[1..]
+    .map(line => line.split(',').list()[1..4].map(field => field.to_int() else never))
+  for line in counts { expect line[0] == line[1] + line[2] }
+
+  last = counts.size - 1
+  for column in 0..3 {
+    expect counts[last][column] == counts[..last].sum(line => line[column])
+  }
+
+  expect counts[last][0] == rows.size
+}
+
+test "P6: with no trimming, the order of the sales makes no difference" (seed: u64, rate: AnyRate)
+    with scenarios {
+  var rng = random.new(seed)
+  var rows = random_rows(edit rng)
+  arguments = "--date 2024-01-15 --trim none --min 2 --rate {rate}"
+  before = run_tool(arguments, input_of(rows))
+  expect before.exit_code == 0
+
+  rng.shuffle(edit rows)
+  expect run_tool(arguments, input_of(rows)) == before
+}
+
+test "P7: damaged input gives a whole report, or one line of error" (position: u16, new_byte: u8?)
+    with scenarios {
+  var input = copy one_outlier.bytes
+  index = Int(position) % input.size
+  if new_byte is some(byte) { input[index] = byte } else { input.truncate(index) }
+
+  outcome = run_tool("--date 2024-01-01 --rate 100", input)
+  if outcome.exit_code == 0 {
+    expect outcome.stderr == ""
+      and outcome.stdout.lines().last() is some(line)
+      and line.starts_with("*,")
+  } else {
+    expect_failure(outcome, 1, "")
+  }
 }
