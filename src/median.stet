@@ -1,4 +1,6 @@
 // The median of some ratios (R4). It's kept doubled, so that it's always a whole number.
+must not panic
+
 import ./ratios { Ratio }
 
 pub type DoubledMedian = Int where 2 <= it <= 2_000_000_000_000_000_000

@@ -1,4 +1,6 @@
 // From one sale to its assessment ratio (R1 to R3).
+must not panic
+
 import time
 
 // A price or an assessed value, in whole currency units.

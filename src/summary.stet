@@ -1,4 +1,6 @@
 // The level, uniformity and regressivity of a group of sales (R9 to R12).
+must not panic
+
 import big { Integer }
 import ./median { doubled_distance, doubled_median, gap, m2_of }
 import ./ratios { AdjustedPrice, Amount, Ratio, round }

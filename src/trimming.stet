@@ -1,4 +1,6 @@
 // Which of a neighborhood's sales are trimmed as outliers (R5 to R7).
+must not panic
+
 import ./median { DoubledMedian, doubled_distance, doubled_median, gap, m2_of }
 import ./ratios { Ratio }
 

@@ -1,5 +1,7 @@
 // What the rounded figures say about a group of sales (R11 and R12). A case's name is the word that
 // the report prints.
+must not panic
+
 import big { Integer }
 
 // The highest acceptable COD, in whole percent.
