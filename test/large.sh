@@ -1,0 +1,35 @@
+#!/bin/sh
+# Runs a million sales with the most extreme amounts through the built program, $PROGRAM.
+set -eu
+
+# Of each ten sales in "high", eight have the largest ratio, and the other two are outliers.
+# "low" has the smallest ratio and the largest price.
+awk 'BEGIN {
+  print "id,neighborhood,date,price,assessed"
+  for (i = 0; i < 500000; i++) {
+    print "h" i ",high,2024-01-01,1," (i % 10 < 8 ? "999999999999" : "1")
+    print "l" i ",low,2024-01-01,999999999999,1000000"
+  }
+}' > sales.csv
+
+cat > expected <<END
+neighborhood,sales,trimmed,used,median,cod,prd,uniformity,equity
+high,500000,100000,400000,999999999999.0000,0.00,1.000,low,neutral
+low,500000,0,500000,0.0000,0.00,1.000,low,neutral
+*,1000000,100000,900000,0.0000,44444444444399999955.56,555554861111.868,uneven,regressive
+END
+"$PROGRAM" --date 2024-01-01 sales.csv > out
+diff expected out
+
+awk -F, 'BEGIN { print "id,neighborhood,adjusted,ratio" } $5 == "1" { print $1 ",high,1,1.000000" }' \
+  sales.csv > expected
+"$PROGRAM" --date 2024-01-01 --trimmed < sales.csv > out
+cmp expected out
+
+# A line has no limit on its length.
+{ head -n 1 sales.csv; head -c 50000000 /dev/zero | tr '\0' a; echo ,N,2024-01-01,1,1; } > long.csv
+code=0
+"$PROGRAM" --date 2024-01-01 long.csv > out 2> err || code=$?
+[ "$code" = 1 ]
+[ ! -s out ]
+[ "$(cat err)" = 'line 2: bad-id' ]
