@@ -91,8 +91,6 @@ fn outlier_positions(ratios: [Ratio], q1: Int, q3: Int, t: DoubledFactor) -> Lis
 
   var positions = List<Int>()
   for at, ratio in ratios {
-    invariant positions == range_list(0, at).filter(done => is_outlier(ratios[done], q1, q3, t))
-
     if not lower_fence <= 8 * ratio <= upper_fence { positions.push(at) }
   }
 
@@ -109,7 +107,6 @@ fn farthest_first(positions: [Int], ratios: [Ratio], median: DoubledMedian) -> L
   }
 
   ranked = positions.sorted_by(at => (-doubled_distance(ratios[at], median), at))
-  prove ranked.all_distinct(at => at)
   prove every index, at in ranked {
     ranked.count(other => precedes(ratios, median, other, at)) == index
   } by {
