@@ -11,3 +11,12 @@
 5. No sale is lost or counted twice (P5).
 6. With no trimming, the order of the sales makes no difference (P6).
 7. Bad arguments or bad input never yield a report, or a part of one (P7).
+
+## Other rules
+- A CR is part of a line's end only before an LF. One at the very end of the input stays in the last field, which is then malformed.
+- A byte-order mark is ignored only as the input's first three bytes.
+- An option that's repeated is a `bad-option` even if its second value is missing or malformed.
+- `--`, `--help` and `--min=3` are unknown options. An empty argument is a FILE, which is `unreadable`.
+- A failure's line on standard error starts with its code, and then explains it. A sale's is exactly `line N: CODE`.
+- A pipe that closes before the output is written is `unwritable`, with exit 3.
+- `--trimmed` lists the trimmed sales of suppressed neighborhoods too, so `--min` and `--cod` don't affect it.
