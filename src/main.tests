@@ -2,8 +2,8 @@
 import random
 import server/scenarios { CommandResult, run_command, start_command }
 import ./model
+import ./samples { Factor, Sample, header, input_of, random_rows }
 
-const header = "id,neighborhood,date,price,assessed\n"
 const report_header = "neighborhood,sales,trimmed,used,median,cod,prd,uniformity,equity\n"
 
 // Runs the tool on a machine where `input` is both standard input and the file sales.csv.
@@ -160,36 +160,6 @@ test "output that can't be written exits with 3" with scenarios {
   })
 }
 
-// Most sales are alike, so that there are outliers on both sides, ties among them, and often more
-// of them than the cap.
-fn random_rows(edit rng: random.Rng) -> List<model.Row> {
-  names = ["b", "B", "B", "B", "a-1", "a-1"]
-  assessments =
-    List.filled(6, 100_000) + [50_000, 150_000, 60_000 + rng.below(80_000), 1 + rng.below(999_999)]
-  is_varied = rng.below(2) == 0
-  List.filled_by(rng.below(40), index => model.Row {
-    id: "s{100 - index}",
-    neighborhood: names[rng.below(names.size)],
-    year: if is_varied { 2023 + rng.below(2) } else { 2023 },
-    month: if is_varied { 1 + rng.below(12) } else { 12 },
-    price: if is_varied { 90_000 + rng.below(20_000) } else { 100_000 },
-    assessed: assessments[rng.below(assessments.size)],
-  })
-}
-
-fn input_of(rows: [model.Row]) -> Text {
-  lines = rows.map(
-    row => "{row.id},{row.neighborhood},{row.year}-{row.month.zero_pad(2)}-28,{row.price},{row.assessed}\n"
-  )
-  header + lines.join("")
-}
-
-table Factor | text: Str | t: Int {
-  off        | "none"    | 0
-  inner      | "1.5"     | 3
-  outer      | "3"       | 6
-}
-
 type SmallMinimum = Int where 1 <= it <= 8
 type AnyRate = Int where -500 <= it <= 500
 type AnyCod = Int where 5 <= it <= 100
@@ -203,12 +173,34 @@ test "both outputs match the model's" (
 ) with scenarios {
   var rng = random.new(seed)
   rows = random_rows(edit rng)
-  choices = model.Choices { rate, t: factor.t, min, cod }
+  choices = model.Choices { year: 2024, month: 1, rate, t: factor.t, min, cod }
   arguments = "--date 2024-01-15 --rate {rate} --trim {factor.text} --min {min} --cod {cod}"
   expect run_tool(arguments, input_of(rows))
     == CommandResult { stdout: model.report(rows, choices) }
   expect run_tool("{arguments} --trimmed", input_of(rows))
     == CommandResult { stdout: model.trimmed_list(rows, choices) }
+}
+
+fn expect_as_modeled(sample: Sample) {
+  input = input_of(sample.rows)
+  report = model.report(sample.rows, sample.choices) catch failure {
+    refusal = CommandResult { exit_code: 1, stderr: "{failure.message}\n" }
+    expect run_tool(sample.arguments, input) == refusal
+    expect run_tool("{sample.arguments} --trimmed", input) == refusal
+    return
+  }
+
+  expect run_tool(sample.arguments, input) == CommandResult { stdout: report }
+  expect run_tool("{sample.arguments} --trimmed", input)
+    == CommandResult { stdout: model.trimmed_list(sample.rows, sample.choices) }
+}
+
+test "runs with any dates and amounts match the model's" (seed: u64) with scenarios {
+  expect_as_modeled(samples.draw(seed))
+}
+
+test "so do the samples that are known to reach the rare cases" with scenarios {
+  expect_as_modeled(samples.draw(u64(each(0..samples.known_count))))
 }
 
 test "P5: the counts add up, across each line and down each column" (seed: u64, factor: Factor)

@@ -1,41 +1,71 @@
 // A slow, plain version of R1 to R12, written from SPEC.md's words. It calls none of the program.
+import big { Integer }
 
 pub data Row { id: Text, neighborhood: Text, year: Int, month: Int, price: Int, assessed: Int }
 
-// The valuation date is always in January 2024.
-pub data Choices { rate: Int, t: Int, min: Int, cod: Int }
+// The year and the month are the valuation date's.
+pub data Choices { year: Int, month: Int, rate: Int, t: Int, min: Int, cod: Int }
 
-data Measured { line: Int, row: Row, adjusted: Int, r: Int }
+// The line on standard error, for input that's refused.
+pub data Failure { message: Text }
 
-fn round(a: i128, b: i128) -> Int { Int((2 * a + b).floor_div(2 * b)) }
+pub data Measured { line: Int, row: Row, adjusted: i128, r: i128 }
 
-fn measure(rows: [Row], rate: Int) -> List<Measured> {
+fn round(a: i128, b: i128) -> i128 { (2 * a + b).floor_div(2 * b) }
+
+// Round(a/b), where a and b are each a product that may be too large for an i128.
+fn round_products(a: [i128], b: [i128]) -> i128 {
+  quotient = product(a).mul_int(2).add(product(b)).div_rounded(product(b).mul_int(2), :floor)
+  quotient?.to_i128() else never
+}
+
+fn product(factors: [i128]) -> Integer {
+  var total = Integer.from_int(1)
+  for factor in factors { total = total.mul(Integer.from_i128(factor)) }
+  total
+}
+
+pub fn measure(line: Int, row: Row, choices: Choices) -> Measured {
+  months = (12 * choices.year + choices.month) - (12 * row.year + row.month)
+  adjusted = round(i128(row.price) * (10_000 + choices.rate * months), 10_000)
+  if adjusted < 1 { fail Failure { message: "line {line}: bad-adjusted" } }
+
+  r = round(1_000_000 * i128(row.assessed), adjusted)
+  if r == 0 { fail Failure { message: "line {line}: bad-ratio" } }
+  Measured { line, row, adjusted, r }
+}
+
+fn measure_all(rows: [Row], choices: Choices) -> List<Measured> {
   var measured = List<Measured>()
-  for line, row in rows {
-    months = (12 * 2024 + 1) - (12 * row.year + row.month)
-    adjusted = round(row.price * (10_000 + rate * months), 10_000)
-    measured.push(Measured { line, row, adjusted, r: round(1_000_000 * row.assessed, adjusted) })
-  }
-
+  for index, row in rows { measured.push(measure(index + 2, row, choices)) }
   measured
 }
 
-fn m2(sales: [Measured]) -> Int {
+fn m2(sales: [Measured]) -> i128 {
   x = sales.map(sale => sale.r).sorted()
   if x.size % 2 == 1 { 2 * x[x.size / 2] } else { x[x.size / 2 - 1] + x[x.size / 2] }
 }
 
-fn q(sales: [Measured], j: Int) -> Int {
+fn q(sales: [Measured], j: Int) -> i128 {
   x = sales.map(sale => sale.r).sorted()
   k = j * (x.size + 1) / 4
   f = j * (x.size + 1) % 4
   if f == 0 { 4 * x[k - 1] } else { (4 - f) * x[k - 1] + f * x[k] }
 }
 
-fn is_trimmed(sale: Measured, sales: [Measured], t: Int) -> Bool {
-  neighbors = sales.filter(other => other.row.neighborhood == sale.row.neighborhood)
+fn names(sales: [Measured]) -> List<Text> {
+  Set.of(sales.map(sale => sale.row.neighborhood)).keys().sorted()
+}
+
+fn trimmed_lines(sales: [Measured], t: Int) -> List<Int> {
+  names(sales)
+    .flat_map(name => trimmed_among(sales.filter(sale => sale.row.neighborhood == name), t))
+    .map(sale => sale.line)
+}
+
+fn trimmed_among(neighbors: [Measured], t: Int) -> List<Measured> {
   cap = neighbors.size / 5
-  if cap == 0 or t == 0 { return false }
+  if cap == 0 or t == 0 { return [] }
 
   (q1, q3, middle) = (q(neighbors, 1), q(neighbors, 3), m2(neighbors))
   var outliers = neighbors.filter(
@@ -47,11 +77,11 @@ fn is_trimmed(sale: Measured, sales: [Measured], t: Int) -> Bool {
     _ = outliers.remove(nearest)
   }
 
-  outliers.any(other => other.line == sale.line)
+  outliers
 }
 
-fn decimal(units: Int, places: Size) -> Text {
-  "{units / 10.pow(places)}.{(units % 10.pow(places)).zero_pad(places)}"
+fn decimal(units: i128, places: Size) -> Text {
+  "{units / 10.pow(places)}.{Int(units % 10.pow(places)).zero_pad(places)}"
 }
 
 fn line_for(name: Str, sales: [Measured], used: [Measured], choices: Choices) -> Text {
@@ -60,10 +90,10 @@ fn line_for(name: Str, sales: [Measured], used: [Measured], choices: Choices) ->
   if n < choices.min { return "{counts},-,-,-,suppressed,suppressed\n" }
 
   middle = m2(used)
-  cod = round(10_000 * i128(used.sum(sale => (2 * sale.r - middle).abs())), n * middle)
-  prd = round(
-    1000 * i128(used.sum(sale => sale.r)) * used.sum(sale => sale.adjusted),
-    i128(n) * 1_000_000 * used.sum(sale => sale.row.assessed),
+  cod = round(10_000 * used.sum(sale => (2 * sale.r - middle).abs()), n * middle)
+  prd = round_products(
+    [1000, used.sum(sale => sale.r), used.sum(sale => sale.adjusted)],
+    [n, 1_000_000, used.sum(sale => sale.row.assessed)],
   )
   uniformity = if cod < 500 {
     "low"
@@ -79,10 +109,11 @@ fn line_for(name: Str, sales: [Measured], used: [Measured], choices: Choices) ->
 }
 
 pub fn report(rows: [Row], choices: Choices) -> Text {
-  sales = measure(rows, choices.rate)
-  used = sales.filter(sale => not is_trimmed(sale, sales, choices.t))
+  sales = measure_all(rows, choices)
+  trimmed = trimmed_lines(sales, choices.t)
+  used = sales.filter(sale => not trimmed.has(sale.line))
   var text = "neighborhood,sales,trimmed,used,median,cod,prd,uniformity,equity\n"
-  for name in Set.of(rows.map(row => row.neighborhood)).keys().sorted() {
+  for name in names(sales) {
     own_sales = sales.filter(sale => sale.row.neighborhood == name)
     own_used = used.filter(sale => sale.row.neighborhood == name)
     text += line_for(name, own_sales, own_used, choices)
@@ -92,9 +123,10 @@ pub fn report(rows: [Row], choices: Choices) -> Text {
 }
 
 pub fn trimmed_list(rows: [Row], choices: Choices) -> Text {
-  sales = measure(rows, choices.rate)
+  sales = measure_all(rows, choices)
+  trimmed = trimmed_lines(sales, choices.t)
   var text = "id,neighborhood,adjusted,ratio\n"
-  for sale in sales.filter(each_sale => is_trimmed(each_sale, sales, choices.t)) {
+  for sale in sales.filter(each_sale => trimmed.has(each_sale.line)) {
     text += "{sale.row.id},{sale.row.neighborhood},{sale.adjusted},{decimal(sale.r, 6)}\n"
   }
 
