@@ -176,31 +176,38 @@ test "both outputs match the model's" (
   choices = model.Choices { year: 2024, month: 1, rate, t: factor.t, min, cod }
   arguments = "--date 2024-01-15 --rate {rate} --trim {factor.text} --min {min} --cod {cod}"
   expect run_tool(arguments, input_of(rows))
-    == CommandResult { stdout: model.report(rows, choices) }
+    == CommandResult { stdout: model.report(input_of(rows), choices) }
   expect run_tool("{arguments} --trimmed", input_of(rows))
-    == CommandResult { stdout: model.trimmed_list(rows, choices) }
+    == CommandResult { stdout: model.trimmed_list(input_of(rows), choices) }
 }
 
 fn expect_as_modeled(sample: Sample) {
-  input = input_of(sample.rows)
-  report = model.report(sample.rows, sample.choices) catch failure {
-    refusal = CommandResult { exit_code: 1, stderr: "{failure.message}\n" }
-    expect run_tool(sample.arguments, input) == refusal
-    expect run_tool("{sample.arguments} --trimmed", input) == refusal
+  reported = run_tool(sample.arguments, sample.input)
+  listed = run_tool("{sample.arguments} --trimmed", sample.input)
+  report = model.report(sample.input, sample.choices) catch failure {
+    expect_failure(reported, 1, failure.start)
+    expect listed == reported
     return
   }
 
-  expect run_tool(sample.arguments, input) == CommandResult { stdout: report }
-  expect run_tool("{sample.arguments} --trimmed", input)
-    == CommandResult { stdout: model.trimmed_list(sample.rows, sample.choices) }
+  expect reported == CommandResult { stdout: report }
+  expect listed == CommandResult { stdout: model.trimmed_list(sample.input, sample.choices) }
 }
 
 test "runs with any dates and amounts match the model's" (seed: u64) with scenarios {
   expect_as_modeled(samples.draw(seed))
 }
 
+test "runs with odd or bad lines match the model's" (seed: u64) with scenarios {
+  expect_as_modeled(samples.draw_untidy(seed))
+}
+
 test "so do the samples that are known to reach the rare cases" with scenarios {
   expect_as_modeled(samples.draw(u64(each(0..samples.known_count))))
+}
+
+test "and those that are known to reach every failure" with scenarios {
+  expect_as_modeled(samples.draw_untidy(u64(each(0..samples.known_untidy_count))))
 }
 
 test "P5: the counts add up, across each line and down each column" (seed: u64, factor: Factor)

@@ -1,4 +1,5 @@
-// A slow, plain version of R1 to R12, written from SPEC.md's words. It calls none of the program.
+// A slow, plain version of the input's format and R1 to R12, written from SPEC.md's words. It calls
+// none of the program, and none of the library's readers of dates and numbers.
 import big { Integer }
 
 pub data Row { id: Text, neighborhood: Text, year: Int, month: Int, price: Int, assessed: Int }
@@ -6,8 +7,10 @@ pub data Row { id: Text, neighborhood: Text, year: Int, month: Int, price: Int, 
 // The year and the month are the valuation date's.
 pub data Choices { year: Int, month: Int, rate: Int, t: Int, min: Int, cod: Int }
 
-// The line on standard error, for input that's refused.
-pub data Failure { message: Text }
+// How the line on standard error starts, for input that's refused. A sale's is the whole line.
+pub data Failure { start: Text }
+
+fn bad_line(line: Int, code: Str) -> Failure { Failure { start: "line {line}: {code}\n" } }
 
 pub data Measured { line: Int, row: Row, adjusted: i128, r: i128 }
 
@@ -28,17 +31,103 @@ fn product(factors: [i128]) -> Integer {
 pub fn measure(line: Int, row: Row, choices: Choices) -> Measured {
   months = (12 * choices.year + choices.month) - (12 * row.year + row.month)
   adjusted = round(i128(row.price) * (10_000 + choices.rate * months), 10_000)
-  if adjusted < 1 { fail Failure { message: "line {line}: bad-adjusted" } }
+  if adjusted < 1 { fail bad_line(line, "bad-adjusted") }
 
   r = round(1_000_000 * i128(row.assessed), adjusted)
-  if r == 0 { fail Failure { message: "line {line}: bad-ratio" } }
+  if r == 0 { fail bad_line(line, "bad-ratio") }
   Measured { line, row, adjusted, r }
 }
 
-fn measure_all(rows: [Row], choices: Choices) -> List<Measured> {
-  var measured = List<Measured>()
-  for index, row in rows { measured.push(measure(index + 2, row, choices)) }
-  measured
+// Returns the fields of each line that isn't empty, with the line's number.
+fn numbered_lines(input: [u8]) -> List<(Int, List<[u8]>)> {
+  pieces =
+    (if input.starts_with([0xEF, 0xBB, 0xBF]) { input[3..] } else { input }).split('\n').list()
+  var lines = List<(Int, List<[u8]>)>()
+  for index, piece in pieces {
+    ends_in_crlf = index < pieces.size - 1 and piece.ends_with("\r")
+    line = if ends_in_crlf { piece[..piece.size - 1] } else { piece }
+    if line.size > 0 {
+      lines.push((index + 1, line.split(',').map(field => unquoted(field))))
+    }
+  }
+
+  lines
+}
+
+fn unquoted(field: [u8]) -> [u8] {
+  if field.starts_with("\"") and field[1..].ends_with("\"") {
+    field[1..field.size - 1]
+  } else {
+    field
+  }
+}
+
+fn are_digits(field: [u8]) -> Bool { field.all(c => '0' <= c <= '9') }
+
+fn number(digits: [u8]) -> Int {
+  var value = 0
+  for c in digits { value = 10 * value + (c - '0') }
+  value
+}
+
+fn is_name(field: [u8]) -> Bool {
+  field.size <= 32 and field.all(c => c.is_letter() or c.is_digit() or "-_.".bytes.has(c))
+}
+
+fn is_amount(field: [u8]) -> Bool { field.size <= 12 and are_digits(field) and field[0] != '0' }
+
+fn is_date(field: [u8]) -> Bool {
+  parts = field.split('-').list()
+  if parts.map(part => part.size) != [4, 2, 2] or not parts.all(are_digits) { return false }
+
+  (year, month, day) = (number(parts[0]), number(parts[1]), number(parts[2]))
+  is_leap = year % 4 == 0 and (year % 100 != 0 or year % 400 == 0)
+  days = [31, if is_leap { 29 } else { 28 }, 31, 30, 31, 30, 31, 31, 30, 31, 30, 31]
+  1900 <= year <= 2199 and 1 <= month <= 12 and 1 <= day <= days[month - 1]
+}
+
+const columns: List<Text> = ["id", "neighborhood", "date", "price", "assessed"]
+
+fn row_of(line: Int, fields: [[u8]]) -> Row {
+  if fields.size != 5 { fail bad_line(line, "field-count") }
+  for at, field in fields {
+    if field.is_empty() { fail bad_line(line, "missing-{columns[at]}") }
+    is_valid = if at < 2 {
+      is_name(field)
+    } else if at == 2 {
+      is_date(field)
+    } else {
+      is_amount(field)
+    }
+
+    if not is_valid { fail bad_line(line, "bad-{columns[at]}") }
+  }
+
+  Row {
+    id: fields[0].utf8_lossy(),
+    neighborhood: fields[1].utf8_lossy(),
+    year: number(fields[2][..4]),
+    month: number(fields[2][5..7]),
+    price: number(fields[3]),
+    assessed: number(fields[4]),
+  }
+}
+
+fn read(input: [u8], choices: Choices) -> List<Measured> {
+  lines = numbered_lines(input)
+  if lines.is_empty() { fail Failure { start: "missing-header: " } }
+  if lines[0].1.map(field => field.utf8_lossy()) != columns {
+    fail Failure { start: "bad-header: " }
+  }
+
+  var sales = List<Measured>()
+  for (line, fields) in lines[1..] {
+    row = row_of(line, fields)
+    if sales.any(sale => sale.row.id == row.id) { fail bad_line(line, "repeated-id") }
+    sales.push(measure(line, row, choices))
+  }
+
+  sales
 }
 
 fn m2(sales: [Measured]) -> i128 {
@@ -108,8 +197,8 @@ fn line_for(name: Str, sales: [Measured], used: [Measured], choices: Choices) ->
   "{counts},{figures},{uniformity},{equity}\n"
 }
 
-pub fn report(rows: [Row], choices: Choices) -> Text {
-  sales = measure_all(rows, choices)
+pub fn report(input: [u8], choices: Choices) -> Text {
+  sales = read(input, choices)
   trimmed = trimmed_lines(sales, choices.t)
   used = sales.filter(sale => not trimmed.has(sale.line))
   var text = "neighborhood,sales,trimmed,used,median,cod,prd,uniformity,equity\n"
@@ -122,8 +211,8 @@ pub fn report(rows: [Row], choices: Choices) -> Text {
   text + line_for("*", sales, used, choices)
 }
 
-pub fn trimmed_list(rows: [Row], choices: Choices) -> Text {
-  sales = measure_all(rows, choices)
+pub fn trimmed_list(input: [u8], choices: Choices) -> Text {
+  sales = read(input, choices)
   trimmed = trimmed_lines(sales, choices.t)
   var text = "id,neighborhood,adjusted,ratio\n"
   for sale in sales.filter(each_sale => trimmed.has(each_sale.line)) {

@@ -35,7 +35,7 @@ pub table Factor | text: Str | t: Int {
 }
 
 // One run. `arguments` spells out `choices`.
-pub data Sample { arguments: Text, choices: model.Choices, rows: List<model.Row> }
+pub data Sample { arguments: Text, choices: model.Choices, input: List<u8> }
 
 // Draws from all the dates, rates and amounts that SPEC.md allows.
 pub fn draw(seed: u64) -> Sample {
@@ -61,7 +61,7 @@ pub fn draw(seed: u64) -> Sample {
   date = "{choices.year}-{choices.month.zero_pad(2)}-{between(edit rng, 1, 28).zero_pad(2)}"
   limits = "--min {choices.min} --cod {choices.cod}"
   arguments = "--date {date} --rate {choices.rate} --trim {factor.text} {limits}"
-  Sample { arguments, choices, rows }
+  Sample { arguments, choices, input: input_of(rows).into_bytes() }
 }
 
 // Byte order differs here from alphabetical and numerical order, and some names begin others.
@@ -117,8 +117,8 @@ test "the known samples reach each refusal, each verdict, long lists and huge fi
   var outputs = "", most_trimmed = 0
   for seed in 0..known_count {
     sample = draw(u64(seed))
-    outputs += (model.report(sample.rows, sample.choices) catch failure { "{failure.message}\n" })
-    trimmed = model.trimmed_list(sample.rows, sample.choices) catch _ { "" }
+    outputs += (model.report(sample.input, sample.choices) catch failure { failure.start })
+    trimmed = model.trimmed_list(sample.input, sample.choices) catch _ { "" }
     most_trimmed = max(most_trimmed, trimmed.count("\n") - 1)
   }
 
@@ -132,3 +132,69 @@ test "the known samples reach each refusal, each verdict, long lists and huge fi
   // A COD of 20 digits and a point is too large for an Int.
   expect outputs.lines().any(line => line.split(',').get(5) is some(cod) and cod.size > 20)
 }
+
+// The first lines of a sample, with quotes, CRLFs and empty lines, and most often with mistakes.
+pub fn draw_untidy(seed: u64) -> Sample {
+  sample = draw(seed)
+  var rng = random.new(~seed)
+  var lines = List<List<List<u8>>>()
+  for line in sample.input.trim_end().split('\n').list().first_items(rng.below(16)) {
+    lines.push(line.split(',').map(field => copy field))
+  }
+
+  for _ in 0..rng.below(4) {
+    if lines.size > 0 { damage(edit rng, edit lines) }
+  }
+
+  var input: List<u8> = if rng.below(4) == 0 { [0xEF, 0xBB, 0xBF] } else { [] }
+  for fields in lines {
+    if rng.below(5) == 0 { input.extend(one_of(edit rng, ["\n", "\r\n"])) }
+    written =
+      fields.map(field => if rng.below(5) == 0 { concat(["\"", field, "\""]) } else { field })
+    input.extend(written.join(","))
+    input.extend(one_of(edit rng, ["\n", "\r\n"]))
+  }
+
+  if rng.below(3) == 0 { _ = input.pop() }
+  Sample { ..sample, input }
+}
+
+// Each is valid in some column, or nearly so.
+const odd_fields: List<Text> = [
+  "\"", "\"\"", "\"1", " 1", "1\r", "é", "*", "0", "01", "-1", "+1", "1.0", "999999999999",
+  "1000000000000", "18446744073709551617", "abcdefghijklmnopqrstuvwxyz0123456", "1899-12-31",
+  "1900-02-29", "2000-02-29", "2100-02-29", "2024-04-31", "2024-1-01", "2199-12-31", "2200-01-01",
+]
+
+fn damage(edit rng: random.Rng, edit lines: List<List<List<u8>>>) {
+  other_id = copy lines[rng.below(lines.size)][0]
+  edit fields = lines[rng.below(lines.size)]
+  at = rng.below(fields.size)
+  match rng.below(8) {
+    0 => fields[0] = other_id
+    1 => if rng.below(2) == 0 { fields.push([]) } else { _ = fields.remove(at) }
+    2 | 3 => fields[at] = []
+    4 => fields[at].insert(rng.below(fields[at].size + 1), u8(rng.below(256)))
+    else => fields[at] = copy one_of(edit rng, odd_fields).bytes
+  }
+}
+
+pub const known_untidy_count = 300
+
+test "the known untidy samples reach every failure of the input, and some succeed" {
+  var codes = Set<Text>()
+  for seed in 0..known_untidy_count {
+    sample = draw_untidy(u64(seed))
+    start = model.report(sample.input, sample.choices) catch failure { failure.start }
+    codes.add(if start.starts_with("neighborhood,") { "success" } else { code_in(start) })
+  }
+
+  expect codes.keys().sorted().join(" ")
+    == [
+      "bad-adjusted bad-assessed bad-date bad-header bad-id bad-neighborhood bad-price bad-ratio",
+      "field-count missing-assessed missing-date missing-header missing-id missing-neighborhood",
+      "missing-price repeated-id success",
+    ].join(" ")
+}
+
+fn code_in(start: Str) -> Text { (start.words().last() else never).trim_suffix(":") }
