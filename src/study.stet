@@ -1,30 +1,113 @@
 // Sorts the sales into neighborhoods, and each one's into trimmed and used (R5 and R8).
 import ./sales { Sale }
 import ./summary { Valuation }
-import ./trimming { DoubledFactor, trimmed_positions }
+import ./trimming { DoubledFactor, is_picked, trimmed_positions }
 
 // A neighborhood, or the whole jurisdiction. `trimmed` holds positions in the list of all sales.
 pub data Area { name: Text, sale_count: Int, trimmed: List<Int>, used: List<Valuation> }
 
+// The positions of a neighborhood's sales, in input order.
+pub spec fn members(sales: [Sale], name: [u8]) -> [Int] {
+  claim every at in result { 0 <= at < sales.size }
+
+  range_list(0, sales.size).filter(at => sales[at].neighborhood.bytes == name)
+}
+
+pub spec fn valuations_at(sales: [Sale], positions: [Int]) -> [Valuation] {
+  require every at in positions { 0 <= at < sales.size }
+
+  positions.map(at => sales[at].valuation)
+}
+
+// R5. Whether the trimming picks a sale, when it's given the ratios of that sale's neighborhood.
+pub spec fn is_trimmed(sales: [Sale], t: Int, at: Int) -> Bool {
+  opaque
+  sale = sales.get(at) else return false
+  neighbors = members(sales, sale.neighborhood.bytes)
+  ratios = valuations_at(sales, neighbors).map(valuation => valuation.ratio)
+  is_picked(ratios, t, neighbors.find(at) else -1)
+}
+
+// Whether an area holds exactly the sales that have its name, each as trimmed or as used.
+pub spec fn is_neighborhood(area: Area, sales: [Sale], t: Int) -> Bool {
+  own = members(sales, area.name.bytes)
+  area.sale_count == own.size
+    and area.trimmed == own.filter(at => is_trimmed(sales, t, at))
+    and area.used == valuations_at(sales, own.filter(at => not is_trimmed(sales, t, at)))
+}
+
 // Returns the neighborhoods in ascending byte order.
 pub fn neighborhoods(sales: [Sale], t: DoubledFactor) -> List<Area> {
-  var members = Map<Str, List<Int>>()
-  for at, sale in sales { members.get_or_insert(sale.neighborhood, []).push(at) }
+  claim every area in result { is_neighborhood(area, sales, t) and area.sale_count > 0 }
+  claim every area in result { 5 * area.trimmed.size <= area.sale_count }
+  claim every sale in sales {
+    any area in result { area.name == sale.neighborhood }
+  }
 
-  var areas = members.map((name, positions) => trim_neighborhood(name, positions, sales, t))
+  claim every i in 0..result.size {
+    every j in 0..i { result[j].name < result[i].name }
+  }
+
+  groups = group_positions(sales)
+  var areas = groups.map((name, positions) => trim_neighborhood(name, positions, sales, t))
+  prove every index, entry in groups.entry_list() {
+    areas[index].name == entry.key and is_neighborhood(areas[index], sales, t)
+  }
+
+  prove areas.all_distinct(area => area.name)
+  prove every sale in sales {
+    any area in areas { area.name == sale.neighborhood }
+  }
+
   areas.sort_by(area => area.name[..])
   areas
 }
 
+fn group_positions(sales: [Sale]) -> Map<Str, List<Int>> {
+  claim every sale in sales { result.has(sale.neighborhood) }
+  claim every name, positions in result {
+    positions.size > 0 and positions == members(sales, name.bytes)
+  }
+
+  var groups = Map<Str, List<Int>>()
+  for at, sale in sales {
+    invariant every done in 0..at { groups.has(sales[done].neighborhood) }
+    invariant every name, positions in groups {
+      positions.size > 0
+        and positions
+          == range_list(0, at).filter(done => sales[done].neighborhood.bytes == name.bytes)
+    }
+
+    groups.get_or_insert(sale.neighborhood, []).push(at)
+  }
+
+  groups
+}
+
 fn trim_neighborhood(name: Str, positions: [Int], sales: [Sale], t: DoubledFactor) -> Area {
+  proved require positions == members(sales, name.bytes)
+  claim result.name == name and is_neighborhood(result, sales, t)
+  claim 5 * result.trimmed.size <= result.sale_count
+
   valuations = positions.map(at => sales[at].valuation)
-  outliers = Set.of(trimmed_positions(valuations.map(valuation => valuation.ratio), t))
+  picked = trimmed_positions(valuations.map(valuation => valuation.ratio), t)
+  outliers = Set.of(picked)
+  prove every index, at in positions { positions.find(at) == index }
+  prove every index, at in positions { outliers.has(index) == is_trimmed(sales, t, at) }
 
   var area = Area { name, sale_count: positions.size, trimmed: [], used: [] }
   for index, at in positions {
+    invariant area.trimmed.size == range_list(0, index).count(done => picked.has(done))
+    invariant area.trimmed == positions[..index].filter(done => is_trimmed(sales, t, done))
+    invariant area.used
+      == valuations_at(sales, positions[..index].filter(done => not is_trimmed(sales, t, done)))
+
     if outliers.has(index) { area.trimmed.push(at) } else { area.used.push(valuations[index]) }
   }
 
+  spec indexes = range_list(0, positions.size).filter(index => picked.has(index))
+  prove area.trimmed.size == indexes.size
+  prove indexes.size <= picked.size by { pigeonhole(indexes, index => index, picked) }
   area
 }
 

@@ -26,6 +26,20 @@ pub spec fn precedes(ratios: [Int], m2: Int, a: Int, b: Int) -> Bool {
   gap_a > gap_b or (gap_a == gap_b and a < b)
 }
 
+// R5 to R7 as one term, for claims in other modules: whether the ratio at a position is trimmed.
+pub spec fn is_picked(ratios: [Ratio], t: Int, at: Int) -> Bool {
+  n = ratios.size
+  q1 = q(ratios.sorted(), 1)
+  q3 = q(ratios.sorted(), 3)
+  m2 = m2_of(ratios.sorted())
+  t != 0
+    and 0 <= at < n
+    and is_outlier(ratios[at], q1, q3, t)
+    and range_list(0, n)
+        .count(other => is_outlier(ratios[other], q1, q3, t) and precedes(ratios, m2, other, at))
+      < n / 5
+}
+
 // Takes a neighborhood's ratios in input order, and returns the positions of those to trim.
 pub fn trimmed_positions(ratios: [Ratio], t: DoubledFactor) -> List<Int> {
   // P1
@@ -46,6 +60,8 @@ pub fn trimmed_positions(ratios: [Ratio], t: DoubledFactor) -> List<Int> {
           ) < n / 5)
     }
   }
+
+  claim every at in 0..n { result.has(at) == is_picked(ratios, t, at) }
 
   cap = ratios.size / 5
   if t == 0 or cap == 0 { return [] }
