@@ -7,15 +7,15 @@ import system
 import ./options { Options }
 import ./output
 import ./sales
-import ./study
+import ./study { Study }
 
 fn run_study(input: [u8], chosen: Options) -> Text {
   all_sales = sales.read(input, chosen.date, chosen.rate)
-  neighborhoods = study.neighborhoods(all_sales, chosen.trim)
+  studied = Study(all_sales, chosen.trim)
   if chosen.lists_trimmed {
-    output.trimmed_list(all_sales, neighborhoods)
+    output.trimmed_list(studied)
   } else {
-    output.report(neighborhoods, chosen.minimum, chosen.cod_limit)
+    output.report(studied, chosen.minimum, chosen.cod_limit)
   }
 }
 

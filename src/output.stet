@@ -1,15 +1,14 @@
 // The text of the report and of the trimmed list.
 import big { Integer }
 import ./options { Minimum }
-import ./sales { Sale }
-import ./study { Area, jurisdiction }
+import ./study { Area, Study }
 import ./summary { summarize }
 import ./verdicts { CodLimit, equity, uniformity }
 
-pub fn report(neighborhoods: [Area], minimum: Minimum, cod_limit: CodLimit) -> Text {
+pub fn report(studied: Study, minimum: Minimum, cod_limit: CodLimit) -> Text {
   var text = "neighborhood,sales,trimmed,used,median,cod,prd,uniformity,equity\n"
-  for area in neighborhoods { text.add(report_line(area, minimum, cod_limit)) }
-  text.add(report_line(jurisdiction(neighborhoods), minimum, cod_limit))
+  for area in studied.neighborhoods { text.add(report_line(area, minimum, cod_limit)) }
+  text.add(report_line(studied.jurisdiction(), minimum, cod_limit))
   text
 }
 
@@ -24,10 +23,10 @@ fn report_line(area: Area, minimum: Minimum, cod_limit: CodLimit) -> Text {
   "{counts},{median},{cod},{prd},{verdicts}\n"
 }
 
-pub fn trimmed_list(sales: [Sale], neighborhoods: [Area]) -> Text {
+pub fn trimmed_list(studied: Study) -> Text {
   var text = "id,neighborhood,adjusted,ratio\n"
-  for at in neighborhoods.flat_map(area => area.trimmed).sorted() {
-    sale = sales[at]
+  for at in studied.neighborhoods.flat_map(area => area.trimmed).sorted() {
+    sale = studied.sales[at]
     ratio = with_decimals(Integer.from_int(sale.valuation.ratio), 6)
     text.add("{sale.id},{sale.neighborhood},{sale.valuation.adjusted},{ratio}\n")
   }

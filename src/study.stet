@@ -1,10 +1,29 @@
 // Sorts the sales into neighborhoods, and each one's into trimmed and used (R5 and R8).
+must not panic
+
+part proofs/study
+
 import ./sales { Sale }
 import ./summary { Valuation }
 import ./trimming { DoubledFactor, is_picked, trimmed_positions }
 
 // A neighborhood, or the whole jurisdiction. `trimmed` holds positions in the list of all sales.
 pub data Area { name: Text, sale_count: Int, trimmed: List<Int>, used: List<Valuation> }
+
+// The sales, and what became of them. Other modules can't put one study's positions with another's
+// sales.
+pub type Study {
+  pub readonly sales: [Sale],
+  pub readonly t: DoubledFactor,
+  pub readonly neighborhoods: List<Area>,
+}
+  claim are_neighborhoods(@neighborhoods, @sales, @t)
+
+  // P5
+  claim every area in @neighborhoods { area.sale_count == area.trimmed.size + area.used.size }
+
+  // However many outliers it has, a neighborhood keeps four fifths of its sales.
+  claim every area in @neighborhoods { 5 * area.trimmed.size <= area.sale_count }
 
 // The positions of a neighborhood's sales, in input order.
 pub spec fn members(sales: [Sale], name: [u8]) -> [Int] {
@@ -28,25 +47,47 @@ pub spec fn is_trimmed(sales: [Sale], t: Int, at: Int) -> Bool {
   is_picked(ratios, t, neighbors.find(at) else -1)
 }
 
+// The positions of those of some sales that are trimmed.
+pub spec fn trimmed_among(sales: [Sale], t: Int, positions: [Int]) -> [Int] {
+  positions.filter(at => is_trimmed(sales, t, at))
+}
+
+// R8. The valuations of the others.
+pub spec fn used_among(sales: [Sale], t: Int, positions: [Int]) -> [Valuation] {
+  require every at in positions { 0 <= at < sales.size }
+
+  valuations_at(sales, positions.filter(at => not is_trimmed(sales, t, at)))
+}
+
 // Whether an area holds exactly the sales that have its name, each as trimmed or as used.
 pub spec fn is_neighborhood(area: Area, sales: [Sale], t: Int) -> Bool {
   own = members(sales, area.name.bytes)
   area.sale_count == own.size
-    and area.trimmed == own.filter(at => is_trimmed(sales, t, at))
-    and area.used == valuations_at(sales, own.filter(at => not is_trimmed(sales, t, at)))
+    and area.trimmed == trimmed_among(sales, t, own)
+    and area.used == used_among(sales, t, own)
 }
 
-// Returns the neighborhoods in ascending byte order.
-pub fn neighborhoods(sales: [Sale], t: DoubledFactor) -> List<Area> {
-  claim every area in result { is_neighborhood(area, sales, t) and area.sale_count > 0 }
-  claim every area in result { 5 * area.trimmed.size <= area.sale_count }
-  claim every sale in sales {
-    any area in result { area.name == sale.neighborhood }
-  }
+// Whether each neighborhood that has a sale is there once, in ascending byte order.
+pub spec fn are_neighborhoods(areas: [Area], sales: [Sale], t: Int) -> Bool {
+  (every area in areas { is_neighborhood(area, sales, t) and area.sale_count > 0 })
+    and (every sale in sales {
+      any area in areas { area.name == sale.neighborhood }
+    })
+    and (every i in 0..areas.size {
+      every j in 0..i { areas[j].name < areas[i].name }
+    })
+}
 
-  claim every i in 0..result.size {
-    every j in 0..i { result[j].name < result[i].name }
-  }
+// R8. Whether an area holds every sale once, as trimmed or as used, in any order.
+pub spec fn is_jurisdiction(area: Area, sales: [Sale], t: Int) -> Bool {
+  all = range_list(0, sales.size)
+  area.sale_count == sales.size
+    and is_permutation(area.trimmed, trimmed_among(sales, t, all))
+    and is_permutation(area.used, used_among(sales, t, all))
+}
+
+pub fn Study.new(sales: [Sale], t: DoubledFactor) -> Study {
+  claim result.sales == sales and result.t == t
 
   groups = group_positions(sales)
   var areas = groups.map((name, positions) => trim_neighborhood(name, positions, sales, t))
@@ -60,7 +101,7 @@ pub fn neighborhoods(sales: [Sale], t: DoubledFactor) -> List<Area> {
   }
 
   areas.sort_by(area => area.name[..])
-  areas
+  Study { sales, t, neighborhoods: areas }
 }
 
 fn group_positions(sales: [Sale]) -> Map<Str, List<Int>> {
@@ -87,6 +128,7 @@ fn group_positions(sales: [Sale]) -> Map<Str, List<Int>> {
 fn trim_neighborhood(name: Str, positions: [Int], sales: [Sale], t: DoubledFactor) -> Area {
   proved require positions == members(sales, name.bytes)
   claim result.name == name and is_neighborhood(result, sales, t)
+  claim result.sale_count == result.trimmed.size + result.used.size
   claim 5 * result.trimmed.size <= result.sale_count
 
   valuations = positions.map(at => sales[at].valuation)
@@ -98,9 +140,8 @@ fn trim_neighborhood(name: Str, positions: [Int], sales: [Sale], t: DoubledFacto
   var area = Area { name, sale_count: positions.size, trimmed: [], used: [] }
   for index, at in positions {
     invariant area.trimmed.size == range_list(0, index).count(done => picked.has(done))
-    invariant area.trimmed == positions[..index].filter(done => is_trimmed(sales, t, done))
-    invariant area.used
-      == valuations_at(sales, positions[..index].filter(done => not is_trimmed(sales, t, done)))
+    invariant area.trimmed == trimmed_among(sales, t, positions[..index])
+    invariant area.used == used_among(sales, t, positions[..index])
 
     if outliers.has(index) { area.trimmed.push(at) } else { area.used.push(valuations[index]) }
   }
@@ -112,11 +153,20 @@ fn trim_neighborhood(name: Str, positions: [Int], sales: [Sale], t: DoubledFacto
 }
 
 // R8. Suppressed neighborhoods count too, and nothing is trimmed again.
-pub fn jurisdiction(areas: [Area]) -> Area {
+pub fn Study.jurisdiction(self) -> Area {
+  claim result.name == "*" and is_jurisdiction(result, @sales, @t)
+
+  // P5
+  claim result.sale_count == result.trimmed.size + result.used.size
+  claim result.sale_count == @neighborhoods.sum(area => area.sale_count)
+  claim result.trimmed.size == @neighborhoods.sum(area => area.trimmed.size)
+  claim result.used.size == @neighborhoods.sum(area => area.used.size)
+
+  proof pool_is_whole(@neighborhoods, @sales, @t)
   Area {
     name: "*",
-    sale_count: areas.sum(area => area.sale_count),
-    trimmed: areas.flat_map(area => area.trimmed),
-    used: areas.flat_map(area => area.used),
+    sale_count: @sales.size,
+    trimmed: @neighborhoods.flat_map(area => area.trimmed),
+    used: @neighborhoods.flat_map(area => area.used),
   }
 }

@@ -29,6 +29,8 @@ pub spec fn precedes(ratios: [Int], m2: Int, a: Int, b: Int) -> Bool {
 // R5 to R7 as one term, for claims in other modules: whether the ratio at a position is trimmed.
 pub spec fn is_picked(ratios: [Ratio], t: Int, at: Int) -> Bool {
   n = ratios.size
+  if n > Size.max_items() { return false }  // No list that a program holds is that long.
+
   q1 = q(ratios.sorted(), 1)
   q3 = q(ratios.sorted(), 3)
   m2 = m2_of(ratios.sorted())

@@ -1,0 +1,107 @@
+// Why pooling the neighborhoods neither loses a sale nor counts one twice.
+part of study
+
+spec fn is_in_one_of(areas: [Area], sales: [Sale], at: Int) -> Bool {
+  sales.get(at) is some(sale) and any area in areas { area.name.bytes == sale.neighborhood.bytes }
+}
+
+// The positions of the sales that belong to any of these areas.
+spec fn covered(areas: [Area], sales: [Sale]) -> [Int] {
+  claim every at in result { 0 <= at < sales.size }
+
+  range_list(0, sales.size).filter(at => is_in_one_of(areas, sales, at))
+}
+
+// Whether pooling the areas gives the sales at these positions, in some order.
+spec fn pools(areas: [Area], sales: [Sale], t: Int, positions: [Int]) -> Bool {
+  opaque
+  (every at in positions { 0 <= at < sales.size })
+    and areas.sum(area => area.sale_count) == positions.size
+    and is_permutation(areas.flat_map(area => area.trimmed), trimmed_among(sales, t, positions))
+    and is_permutation(areas.flat_map(area => area.used), used_among(sales, t, positions))
+}
+
+proof fn pool_is_whole(areas: [Area], sales: [Sale], t: Int) {
+  require are_neighborhoods(areas, sales, t)
+  claim pools(areas, sales, t, range_list(0, sales.size))
+
+  pool_holds_covered(areas, sales, t)
+  prove every at in 0..sales.size { is_in_one_of(areas, sales, at) }
+  prove covered(areas, sales) == range_list(0, sales.size)
+}
+
+// This is by induction, taking off the last area.
+proof fn pool_holds_covered(areas: [Area], sales: [Sale], t: Int) {
+  require every area in areas { is_neighborhood(area, sales, t) }
+  require areas.all_distinct(area => area.name)
+  claim pools(areas, sales, t, covered(areas, sales))
+
+  if areas.size > 0 {
+    earlier = areas[..areas.size - 1]
+    last = areas[areas.size - 1]
+    prove areas == earlier + [last]
+    pool_holds_covered(earlier, sales, t)
+    covers_one_more(earlier, last, sales)
+    pools_one_more(earlier, last, sales, t, covered(earlier, sales))
+    pools_in_any_order(
+      areas,
+      sales,
+      t,
+      covered(earlier, sales) + members(sales, last.name.bytes),
+      covered(areas, sales),
+    )
+  } else {
+    prove covered(areas, sales).size == 0
+  }
+}
+
+proof fn covers_one_more(earlier: [Area], last: Area, sales: [Sale]) {
+  require every area in earlier { area.name != last.name }
+  claim is_permutation(
+    covered(earlier, sales) + members(sales, last.name.bytes),
+    covered(earlier + [last], sales),
+  )
+
+  prove every at in 0..sales.size {
+    is_in_one_of(earlier + [last], sales, at)
+      == (is_in_one_of(earlier, sales, at) or sales[at].neighborhood.bytes == last.name.bytes)
+  }
+}
+
+proof fn pools_one_more(earlier: [Area], last: Area, sales: [Sale], t: Int, positions: [Int]) {
+  require pools(earlier, sales, t, positions), is_neighborhood(last, sales, t)
+
+  spec own = members(sales, last.name.bytes)
+  claim pools(earlier + [last], sales, t, positions + own)
+
+  prove every at in positions + own { 0 <= at < sales.size }
+  prove trimmed_among(sales, t, positions + own)
+    == trimmed_among(sales, t, positions) + last.trimmed
+  prove used_among(sales, t, positions + own) == used_among(sales, t, positions) + last.used
+  prove (earlier + [last]).flat_map(area => area.trimmed)
+    == earlier.flat_map(area => area.trimmed) + last.trimmed
+  prove (earlier + [last]).flat_map(area => area.used)
+    == earlier.flat_map(area => area.used) + last.used
+  prove is_permutation(
+    (earlier + [last]).flat_map(area => area.trimmed),
+    trimmed_among(sales, t, positions + own),
+  )
+  prove is_permutation(
+    (earlier + [last]).flat_map(area => area.used),
+    used_among(sales, t, positions + own),
+  )
+}
+
+proof fn pools_in_any_order(areas: [Area], sales: [Sale], t: Int, a: [Int], b: [Int]) {
+  require pools(areas, sales, t, a), is_permutation(a, b)
+  claim pools(areas, sales, t, b)
+
+  prove every at in b { 0 <= at < sales.size }
+  prove is_permutation(trimmed_among(sales, t, a), trimmed_among(sales, t, b)) by {
+    permutation_filter(a, b, at => is_trimmed(sales, t, at))
+  }
+
+  prove is_permutation(used_among(sales, t, a), used_among(sales, t, b)) by {
+    permutation_filter(a, b, at => not is_trimmed(sales, t, at))
+  }
+}
