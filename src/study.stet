@@ -170,3 +170,14 @@ pub fn Study.jurisdiction(self) -> Area {
     used: @neighborhoods.flat_map(area => area.used),
   }
 }
+
+pub fn Study.trimmed_in_input_order(self) -> List<Int> {
+  claim result == trimmed_among(@sales, @t, range_list(0, @sales.size))
+
+  proof pool_is_whole(@neighborhoods, @sales, @t)
+  positions = @neighborhoods.flat_map(area => area.trimmed)
+  spec expected = trimmed_among(@sales, @t, range_list(0, @sales.size))
+  prove is_permutation(positions, expected)
+  prove every i in 1..expected.size { expected[i - 1] < expected[i] }
+  positions.sorted()
+}

@@ -31,6 +31,10 @@ pub fn summarize(used: [Valuation], minimum: Int) -> Figures? {
     )
   }
 
+  claim if result is some(figures) {
+    figures.median.value() >= 0 and figures.cod.value() >= 0 and figures.prd.value() >= 0
+  }
+
   if used.size < minimum { return none }
 
   median = doubled_median(used.map(sale => sale.ratio).sorted())
