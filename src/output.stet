@@ -1,21 +1,47 @@
 // The text of the report and of the trimmed list.
 must not panic
 
+part proofs/output
+
 import big { Integer }
 import ./options { Minimum }
+import ./output_rules {
+  count_columns, decimal_text, figure_columns, line_about, listed_line, neighborhood_lines,
+  report_text, trimmed_list_text,
+}
 import ./sales { Sale }
-import ./study { Area, Study, trimmed_among }
-import ./summary { summarize }
+import ./study { Area, Study, members, trimmed_among, used_among }
+import ./summary { figures_ignore_order, summarize }
 import ./verdicts { CodLimit, equity, uniformity }
 
 pub fn report(studied: Study, minimum: Minimum, cod_limit: CodLimit) -> Text {
+  claim result == report_text(studied, minimum, cod_limit)
+
   var text = "neighborhood,sales,trimmed,used,median,cod,prd,uniformity,equity\n"
-  for area in studied.neighborhoods { text.add(report_line(area, minimum, cod_limit)) }
-  text.add(report_line(studied.jurisdiction(), minimum, cod_limit))
+  spec header = text.bytes
+  for index, area in studied.neighborhoods {
+    invariant text
+      == header + neighborhood_lines(studied.neighborhoods[..index], studied, minimum, cod_limit)
+
+    proof area_line_is_about(
+      area,
+      members(studied.sales, area.name.bytes),
+      studied,
+      minimum,
+      cod_limit,
+    )
+    text.add(report_line(area, minimum, cod_limit))
+  }
+
+  whole = studied.jurisdiction()
+  proof area_line_is_about(whole, range_list(0, studied.sales.size), studied, minimum, cod_limit)
+  text.add(report_line(whole, minimum, cod_limit))
   text
 }
 
 fn report_line(area: Area, minimum: Minimum, cod_limit: CodLimit) -> Text {
+  claim result == area_line(area, minimum, cod_limit)
+
   counts = "{area.name},{area.sale_count},{area.trimmed.size},{area.used.size}"
   figures = summarize(area.used, minimum) else return "{counts},-,-,-,suppressed,suppressed\n"
 
@@ -26,18 +52,8 @@ fn report_line(area: Area, minimum: Minimum, cod_limit: CodLimit) -> Text {
   "{counts},{median},{cod},{prd},{verdicts}\n"
 }
 
-spec fn listed_line(sales: [Sale], at: Int) -> [u8] {
-  sale = sales.get(at) else return []
-  "{sale.id},{sale.neighborhood},{sale.valuation.adjusted},".bytes
-    + decimal_text(sale.valuation.ratio, 6)
-    + "\n".bytes
-}
-
 pub fn trimmed_list(studied: Study) -> Text {
-  spec trimmed = trimmed_among(studied.sales, studied.t, range_list(0, studied.sales.size))
-  claim result
-    == "id,neighborhood,adjusted,ratio\n".bytes
-      + trimmed.flat_map(at => listed_line(studied.sales, at))
+  claim result == trimmed_list_text(studied)
 
   var text = "id,neighborhood,adjusted,ratio\n"
   positions = studied.trimmed_in_input_order()
@@ -59,11 +75,6 @@ fn trimmed_line(sales: [Sale], at: Int) -> Text {
   sale = sales[at]
   ratio = with_decimals(Integer.from_int(sale.valuation.ratio), 6)
   "{sale.id},{sale.neighborhood},{sale.valuation.adjusted},{ratio}\n"
-}
-
-spec fn decimal_text(units: Int, places: Size) -> [u8] {
-  digits = zero_padded(units, places + 1)
-  digits[..digits.size - places] + ".".bytes + digits[digits.size - places..]
 }
 
 // Writes a count of units of the last decimal place, such as 875 thousandths, as 0.875.
@@ -89,13 +100,6 @@ fn with_decimals(units: Integer, places: Size) -> Text {
   prove digits == padded[..cut] + ".".bytes + padded[cut..]
   prove digits.bytes[..cut] + digits.bytes[cut + 1..] == padded
   digits
-}
-
-proof fn ascii_is_a_byte_each(text: [u8]) {
-  require every c in text { c < 128 }
-  claim text.char_count() == text.size
-
-  if text.size > 0 { ascii_is_a_byte_each(text[..text.size - 1]) }
 }
 
 expect with_decimals(Integer.from_int(0), 2) == "0.00"

@@ -8,35 +8,57 @@ import ./ratios { AdjustedPrice, Amount, Ratio, round }
 pub data Valuation { adjusted: AdjustedPrice, assessed: Amount, ratio: Ratio }
 
 // The median is in ten-thousandths, COD in hundredths of a percent and PRD in thousandths. With
-// extreme amounts, the last two outgrow an Int.
+// extreme amounts, COD outgrows an Int, and so do the products that PRD comes from.
 pub data Figures { median: Integer, cod: Integer, prd: Integer }
+
+spec fn m2_among(used: [Valuation]) -> Int {
+  if used.size > Size.max_items() { return 0 }  // No list that a program holds is that long.
+  m2_of(used.map(sale => sale.ratio).sorted())
+}
+
+// R10's three figures.
+pub spec fn median_of(used: [Valuation]) -> Int { round(m2_among(used), 200) }
+
+pub spec fn cod_of(used: [Valuation]) -> Int {
+  m2 = m2_among(used)
+  round(10_000 * used.sum(sale => gap(sale.ratio, m2)), used.size * m2)
+}
+
+pub spec fn prd_of(used: [Valuation]) -> Int {
+  round(
+    1000 * used.sum(sale => sale.ratio) * used.sum(sale => sale.adjusted),
+    used.size * 1_000_000 * used.sum(sale => sale.assessed),
+  )
+}
+
+pub proof fn figures_ignore_order(a: [Valuation], b: [Valuation]) {
+  require is_permutation(a, b)
+  claim median_of(a) == median_of(b), cod_of(a) == cod_of(b), prd_of(a) == prd_of(b)
+
+  prove a.size == b.size
+  prove is_permutation(a.map(sale => sale.ratio), b.map(sale => sale.ratio))
+  prove m2_among(a) == m2_among(b)
+
+  m2 = m2_among(a)
+  prove a.sum(sale => gap(sale.ratio, m2)) == b.sum(sale => gap(sale.ratio, m2))
+  prove a.sum(sale => sale.ratio) == b.sum(sale => sale.ratio)
+  prove a.sum(sale => sale.adjusted) == b.sum(sale => sale.adjusted)
+  prove a.sum(sale => sale.assessed) == b.sum(sale => sale.assessed)
+}
 
 // R9 and R10. Returns none if the figures are suppressed.
 pub fn summarize(used: [Valuation], minimum: Int) -> Figures? {
   require minimum >= 1
 
   // P4
-  spec n = used.size
-  spec m2 = m2_of(used.map(sale => sale.ratio).sorted())
-  claim (result is none) == (n < minimum)
-  claim if result is some(figures) { figures.median.value() == round(m2, 200) }
-  claim if result is some(figures) {
-    figures.cod.value() == round(10_000 * used.sum(sale => gap(sale.ratio, m2)), n * m2)
-  }
-
-  claim if result is some(figures) {
-    figures.prd.value() == round(
-      1000 * used.sum(sale => sale.ratio) * used.sum(sale => sale.adjusted),
-      n * 1_000_000 * used.sum(sale => sale.assessed),
-    )
-  }
-
-  claim if result is some(figures) {
-    figures.median.value() >= 0 and figures.cod.value() >= 0 and figures.prd.value() >= 0
-  }
+  claim (result is none) == (used.size < minimum)
+  claim if result is some(figures) { figures.median.value() == median_of(used) >= 0 }
+  claim if result is some(figures) { figures.cod.value() == cod_of(used) >= 0 }
+  claim if result is some(figures) { figures.prd.value() == prd_of(used) >= 0 }
 
   if used.size < minimum { return none }
 
+  spec m2 = m2_among(used)
   median = doubled_median(used.map(sale => sale.ratio).sorted())
   var distances: i128 = 0, ratios: i128 = 0, adjusted: i128 = 0, assessed: i128 = 0
   for at, sale in used {
