@@ -6,10 +6,24 @@ import io
 import system
 import ./options { Options }
 import ./output
+import ./output_rules { report_text, trimmed_list_text }
 import ./sales
 import ./study { Study }
 
 fn run_study(input: [u8], chosen: Options) -> Text {
+  claim succeeds == (sales.read(input, chosen.date, chosen.rate) succeeds)
+  claim if sales.read(input, chosen.date, chosen.rate) returns found {
+    if Study(found, chosen.trim) returns expected {
+      succeeds
+        and result
+          == if chosen.lists_trimmed {
+            trimmed_list_text(expected)
+          } else {
+            report_text(expected, chosen.minimum, chosen.cod_limit)
+          }
+    }
+  }
+
   all_sales = sales.read(input, chosen.date, chosen.rate)
   studied = Study(all_sales, chosen.trim)
   if chosen.lists_trimmed {
@@ -27,6 +41,11 @@ fn main() -> u8 {
   // P7
   claim if result == 1 or result == 2 { io.write_stdout never called }
   claim never uses Stdout except [io.write_stdout]
+
+  // A run that succeeds has printed the study's text, once, and nothing else.
+  claim if result == 0 {
+    any run_study returned printed { io.printed() == printed.bytes }
+  }
 
   chosen = options.parse(Env.args()) catch e { return report_failure(2, e.message()) }
 

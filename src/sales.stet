@@ -1,6 +1,9 @@
 // Reads the input's lines into sales, each with its adjusted price and its ratio.
+must not panic
+
+import time
 import ./fields { parse_amount, parse_date, parse_name }
-import ./ratios { Rate, StudyDate, adjust, months_between, ratio_of }
+import ./ratios { Rate, StudyDate, adjust, months_between, ratio_of, round }
 import ./summary { Valuation }
 
 // The names are borrowed from the input.
@@ -41,10 +44,61 @@ pub fn InputError.message(self) -> Text {
 
 const byte_order_mark: [u8] = [0xEF, 0xBB, 0xBF]
 
+// R1 to R3. Whether a sale is the one that a line describes.
+spec fn is_read_from(sale: Sale, line: [u8], valued: StudyDate, rate: Rate) -> Bool {
+  opaque
+  fields = line.parts(',').map(field => unquoted(field))
+  if fields.size != 5 { return false }
+
+  sold = time.parsed_date(fields[2]) else return false
+  price = parsed_int(fields[3]) else return false
+  months = (12 * valued.year + valued.month) - (12 * sold.year + sold.month)
+  sale.id.bytes == fields[0]
+    and sale.neighborhood.bytes == fields[1]
+    and parsed_int(fields[4]) == some(sale.valuation.assessed)
+    and sale.valuation.adjusted == round(price * (10_000 + rate * months), 10_000)
+    and sale.valuation.ratio == round(1_000_000 * sale.valuation.assessed, sale.valuation.adjusted)
+}
+
+spec fn unquoted(field: [u8]) -> [u8] {
+  if field.size >= 2 and field.first() == '"' and field.last() == '"' {
+    field[1..field.size - 1]
+  } else {
+    field
+  }
+}
+
+spec fn lines_of(text: [u8]) -> [[u8]] {
+  parts = text.parts('\n')
+  parts[..parts.size - 1].map(part => if part.last() == '\r' {
+    part[..part.size - 1]
+  } else {
+    part
+  }) + [parts[parts.size - 1]]
+}
+
 // Returns the sales in input order, or fails with the first mistake.
 pub fn read(input: [u8], valued: StudyDate, rate: Rate) -> List<Sale> {
+  // After the header, each line that isn't empty gives one sale, and no id is used twice.
+  spec written =
+    lines_of(input.strip_prefix(byte_order_mark) else input).filter(line => line.size > 0)
+  claim if succeeds {
+    result.size == written.size - 1
+      and every at, sale in result { is_read_from(sale, written[at + 1], valued, rate) }
+  }
+
+  claim if succeeds { result.all_distinct(sale => sale.id) }
+
   var sales = List<Sale>(), ids = Set<Str>(), has_header = false
-  for index, line in split_lines(input.strip_prefix(byte_order_mark) else input) {
+  lines = split_lines(input.strip_prefix(byte_order_mark) else input)
+  for index, line in lines {
+    spec done = lines[..index].filter(each_line => each_line.size > 0)
+
+    invariant done.size == sales.size + Int(has_header) and (has_header or sales.size == 0)
+    invariant every at, each_sale in sales { is_read_from(each_sale, done[at + 1], valued, rate) }
+    invariant sales.all_distinct(each_sale => each_sale.id)
+      and every each_sale in sales { ids.has(each_sale.id) }
+
     if line.is_empty() { continue }
     if not has_header {
       if not is_header(line) { fail InputError.bad_header }
@@ -63,8 +117,12 @@ pub fn read(input: [u8], valued: StudyDate, rate: Rate) -> List<Sale> {
 
 // A CR is only dropped before an LF, so one at the very end of the input stays in its field.
 fn split_lines(input: [u8]) -> List<[u8]> {
+  claim result == lines_of(input)
+
   var lines = List<[u8]>(), rest = input
   while rest.cut('\n') is (line, some(after)) {
+    invariant lines + lines_of(rest) == lines_of(input)
+
     lines.push(line.strip_suffix("\r") else line)
     rest = after
   }
@@ -75,6 +133,8 @@ fn split_lines(input: [u8]) -> List<[u8]> {
 
 // Returns a line's unquoted fields, or none unless there's one for each column.
 fn split_fields(line: [u8]) -> List<[u8]>? {
+  claim if result is some(fields) { fields == line.parts(',').map(field => unquoted(field)) }
+
   if line.count(byte => byte == ',') != Column.all.size - 1 { return none }
   line.split(',').map(field => unquote(field))
 }
@@ -91,6 +151,10 @@ fn is_header(line: [u8]) -> Bool {
 
 // The checks are in the order in which SPEC.md reports their failures.
 fn parse_sale(line: [u8], earlier_ids: Set<Str>, valued: StudyDate, rate: Rate) -> Sale {
+  claim if succeeds {
+    is_read_from(result, line, valued, rate) and not earlier_ids.has(result.id)
+  }
+
   some([id_field, neighborhood_field, date_field, price_field, assessed_field]) =
     split_fields(line) else fail SaleError.field_count
 
