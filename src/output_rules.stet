@@ -1,8 +1,10 @@
 // What the report and the trimmed list have to say, byte for byte, in SPEC.md's terms. Only claims
 // use this, and it calls none of the code that it judges.
+part proofs/output_rules
+
 import ./sales { Sale }
-import ./study { Area, Study, members, trimmed_among, used_among }
-import ./summary { Valuation, cod_of, median_of, prd_of }
+import ./study { Area, Study, is_trimmed, members, trimmed_among, used_among, valuations_at }
+import ./summary { Valuation, cod_of, figures_ignore_order, median_of, prd_of }
 
 // The whole report. It takes only their names from the neighborhoods.
 pub spec fn report_text(studied: Study, minimum: Int, cod_limit: Int) -> [u8] {
@@ -88,6 +90,32 @@ pub spec fn figure_columns(used: [Valuation], minimum: Int, cod_limit: Int) -> [
     + uniformity_word
     + ","
     + equity_word
+}
+
+// P6
+pub proof fn order_is_ignored(a: Study, b: Study, minimum: Int, cod_limit: Int) {
+  require a.t == 0, b.t == 0, is_permutation(a.sales, b.sales)
+  claim report_text(a, minimum, cod_limit) == report_text(b, minimum, cod_limit)
+
+  same_names(a, b)
+  prove every area in a.neighborhoods {
+    line_about(area.name.bytes, members(a.sales, area.name.bytes), a, minimum, cod_limit)
+      == line_about(area.name.bytes, members(b.sales, area.name.bytes), b, minimum, cod_limit)
+  } by {
+    same_neighborhood_line(a, b, area.name.bytes, minimum, cod_limit)
+  }
+
+  prove neighborhood_lines(a.neighborhoods, a, minimum, cod_limit)
+      == neighborhood_lines(b.neighborhoods, b, minimum, cod_limit) by {
+    flat_map_same(
+      a.neighborhoods,
+      area => line_about(area.name.bytes, members(a.sales, area.name.bytes), a, minimum, cod_limit),
+      b.neighborhoods,
+      area => line_about(area.name.bytes, members(b.sales, area.name.bytes), b, minimum, cod_limit),
+    )
+  }
+
+  same_jurisdiction_line(a, b, minimum, cod_limit)
 }
 
 // The whole trimmed list.
