@@ -1,5 +1,7 @@
 // The command line. It's parsed by hand, since std/cli accepts forms that SPEC.md refuses, such as
 // `--min=3`, `--` and `--help`, and refuses values that it allows.
+must not panic
+
 import system { Setting }
 import ./fields { parse_date, parse_integer }
 import ./ratios { Rate, StudyDate }
