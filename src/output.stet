@@ -89,16 +89,9 @@ fn with_decimals(units: Integer, places: Size) -> Text {
 
   var digits = units.decimal().pad_start(places + 1, '0')
   spec plain = signed_decimal(units.value())
-  prove every c in plain { '0' <= c <= '9' }
   prove plain.char_count() == plain.size by { ascii_is_a_byte_each(plain) }
-  prove digits == zero_padded(units.value(), places + 1)
-  prove every c in digits.bytes { c < 128 }
   proof int_reads_back(units.value(), places + 1)
-  spec padded = digits.bytes
-  spec cut = padded.size - places
   digits.insert(digits.size - places, ".")
-  prove digits == padded[..cut] + ".".bytes + padded[cut..]
-  prove digits.bytes[..cut] + digits.bytes[cut + 1..] == padded
   digits
 }
 

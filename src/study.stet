@@ -163,6 +163,9 @@ pub fn Study.jurisdiction(self) -> Area {
   claim result.used.size == @neighborhoods.sum(area => area.used.size)
 
   proof pool_is_whole(@neighborhoods, @sales, @t)
+
+  // The prover can do without this step, but only by a long search.
+  proof counts_add_up(@neighborhoods)
   Area {
     name: "*",
     sale_count: @sales.size,
@@ -177,7 +180,6 @@ pub fn Study.trimmed_in_input_order(self) -> List<Int> {
   proof pool_is_whole(@neighborhoods, @sales, @t)
   positions = @neighborhoods.flat_map(area => area.trimmed)
   spec expected = trimmed_among(@sales, @t, range_list(0, @sales.size))
-  prove is_permutation(positions, expected)
   prove every i in 1..expected.size { expected[i - 1] < expected[i] }
   positions.sorted()
 }

@@ -35,8 +35,6 @@ pub proof fn figures_ignore_order(a: [Valuation], b: [Valuation]) {
   require is_permutation(a, b)
   claim median_of(a) == median_of(b), cod_of(a) == cod_of(b), prd_of(a) == prd_of(b)
 
-  prove a.size == b.size
-  prove is_permutation(a.map(sale => sale.ratio), b.map(sale => sale.ratio))
   prove m2_among(a) == m2_among(b)
 
   m2 = m2_among(a)

@@ -26,8 +26,6 @@ proof fn area_line_is_about(
 
   used = used_among(studied.sales, studied.t, positions)
   figures_ignore_order(area.used, used)
-  prove area.used.size == used.size
-  prove area.trimmed.size == trimmed_among(studied.sales, studied.t, positions).size
   prove figure_columns(area.used, minimum, cod_limit) == figure_columns(used, minimum, cod_limit)
 }
 

@@ -19,15 +19,7 @@ proof fn names_are_among(a: Study, b: Study) {
   require is_permutation(a.sales, b.sales)
   claim every area in a.neighborhoods { b.neighborhoods.map(other => other.name).has(area.name) }
 
-  prove every area in a.neighborhoods {
-    b.neighborhoods.map(other => other.name).has(area.name)
-  } by {
-    own = members(a.sales, area.name.bytes)
-    prove own.size > 0
-    sale = a.sales[own[0]]
-    prove sale.neighborhood == area.name
-    prove b.sales.has(sale)
-  }
+  prove every area in a.neighborhoods { b.neighborhoods.map(other => other.name).has(area.name) }
 }
 
 proof fn same_neighborhood_line(a: Study, b: Study, name: [u8], minimum: Int, cod_limit: Int) {
@@ -37,7 +29,6 @@ proof fn same_neighborhood_line(a: Study, b: Study, name: [u8], minimum: Int, co
 
   valuations_of_members(a.sales, name)
   valuations_of_members(b.sales, name)
-  permutation_filter(a.sales, b.sales, sale => sale.neighborhood.bytes == name)
   same_line(name, a, members(a.sales, name), b, members(b.sales, name), minimum, cod_limit)
 }
 
@@ -82,7 +73,6 @@ proof fn same_line(
   all_are_used(a.sales, in_a)
   all_are_used(b.sales, in_b)
   figures_ignore_order(valuations_at(a.sales, in_a), valuations_at(b.sales, in_b))
-  prove in_a.size == in_b.size
   prove figure_columns(valuations_at(a.sales, in_a), minimum, cod_limit)
     == figure_columns(valuations_at(b.sales, in_b), minimum, cod_limit)
 }
@@ -91,6 +81,4 @@ proof fn all_are_used(sales: [Sale], positions: [Int]) {
   require every at in positions { 0 <= at < sales.size }
   claim trimmed_among(sales, 0, positions).size == 0
   claim used_among(sales, 0, positions) == valuations_at(sales, positions)
-
-  prove every at in positions { not is_trimmed(sales, 0, at) }
 }

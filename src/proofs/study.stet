@@ -74,9 +74,6 @@ proof fn pools_one_more(earlier: [Area], last: Area, sales: [Sale], t: Int, posi
   spec own = members(sales, last.name.bytes)
   claim pools(earlier + [last], sales, t, positions + own)
 
-  prove every at in positions + own { 0 <= at < sales.size }
-  prove trimmed_among(sales, t, positions + own)
-    == trimmed_among(sales, t, positions) + last.trimmed
   prove used_among(sales, t, positions + own) == used_among(sales, t, positions) + last.used
   prove (earlier + [last]).flat_map(area => area.trimmed)
     == earlier.flat_map(area => area.trimmed) + last.trimmed
@@ -96,12 +93,13 @@ proof fn pools_in_any_order(areas: [Area], sales: [Sale], t: Int, a: [Int], b: [
   require pools(areas, sales, t, a), is_permutation(a, b)
   claim pools(areas, sales, t, b)
 
-  prove every at in b { 0 <= at < sales.size }
-  prove is_permutation(trimmed_among(sales, t, a), trimmed_among(sales, t, b)) by {
-    permutation_filter(a, b, at => is_trimmed(sales, t, at))
-  }
-
   prove is_permutation(used_among(sales, t, a), used_among(sales, t, b)) by {
     permutation_filter(a, b, at => not is_trimmed(sales, t, at))
   }
+}
+
+proof fn counts_add_up(areas: [Area]) {
+  require every area in areas { area.sale_count == area.trimmed.size + area.used.size }
+  claim areas.sum(area => area.sale_count)
+    == areas.flat_map(area => area.trimmed).size + areas.flat_map(area => area.used).size
 }
