@@ -61,3 +61,72 @@ test "the leftmost mistake is reported, and a missing date last" {
   expect parse_line("--what --min 0") fails :unknown_option
   expect parse_line("--min 1") fails :missing_date
 }
+
+// Each option, a good value for each, and some arguments that look like one or the other.
+const vocabulary: List<Text> = [
+  "--date", "--rate", "--trim", "--min", "--cod", "--trimmed", "2024-01-01", "3", "7", "-7", "-",
+  "--min ", "",
+]
+
+const good_values: List<(Text, Text)> = [
+  ("--date", "2024-01-01"),
+  ("--rate", "3"),
+  ("--rate", "7"),
+  ("--rate", "-7"),
+  ("--trim", "3"),
+  ("--min", "3"),
+  ("--min", "7"),
+  ("--cod", "7"),
+]
+
+// SPEC.md's rules for the arguments in `vocabulary`. Returns the failure's code, or the choices.
+fn modeled(words: [Text]) -> Text {
+  var given = Map<Text, Text>(), rest = words
+  while rest.first() is some(word) {
+    rest = rest[1..]
+    is_file = word == "-" or not word.starts_with("-")
+    takes_value = good_values.any(((option, _)) => option == word)
+    key = if is_file { "FILE" } else { word }
+    if given.has(key) or not (is_file or takes_value or word == "--trimmed") { return "bad-option" }
+
+    given[key] = word
+    if takes_value {
+      value = rest.first() else return "missing-value"
+      if not good_values.has((word, value)) { return "bad-value" }
+      given[key] = value
+      rest = rest[1..]
+    }
+  }
+
+  date = given.get("--date") else return "missing-date"
+  t = if given.has("--trim") { 6 } else { 3 }
+  limits = "{given.get("--min") else "5"} {given.get("--cod") else "15"}"
+  reads_file = (given.get("FILE") else "-") != "-"
+  "{date} {given.get("--rate") else "0"} {t} {limits} {given.has("--trimmed")} {reads_file}"
+}
+
+fn parsed(words: [Text]) -> Text {
+  chosen = parse(words.map(word => system.any_setting(word))) catch e {
+    return e.message().cut(':').0
+  }
+
+  limits = "{chosen.minimum} {chosen.cod_limit}"
+  reads_file = chosen.file is not none
+  "{chosen.date} {chosen.rate} {chosen.trim} {limits} {chosen.lists_trimmed} {reads_file}"
+}
+
+test "any four of these pieces, in any order, are read as a plain model reads them" {
+  pieces = vocabulary.map(word => List.filled(1, word))
+    + good_values.map(((option, value)) => [option, value])
+    + [[]]
+  for a in pieces {
+    for b in pieces {
+      for c in pieces {
+        for d in pieces {
+          words = a + b + c + d
+          expect (words, parsed(words)) == (words, modeled(words))
+        }
+      }
+    }
+  }
+}
