@@ -26,6 +26,24 @@ awk -F, 'BEGIN { print "id,neighborhood,adjusted,ratio" } $5 == "1" { print $1 "
 "$PROGRAM" --date 2024-01-01 --trimmed < sales.csv > out
 cmp expected out
 
+# The number of neighborhoods has no limit. Here each sale has its own.
+awk -F, -v OFS=, 'NR > 1 { $2 = $1 } { print }' sales.csv > scattered.csv
+{
+  echo neighborhood,sales,trimmed,used,median,cod,prd,uniformity,equity
+  awk -F, 'NR > 1 { print $1 ",1,0,1,-,-,-,suppressed,suppressed" }' sales.csv | LC_ALL=C sort
+} > expected
+"$PROGRAM" --date 2024-01-01 scattered.csv > out
+sed '$d' out | cmp expected -
+[ "$(tail -n 1 out | cut -d, -f1-4)" = '*,1000000,0,1000000' ]
+
+# An id is remembered however long ago it was seen, and a bad last line leaves no report.
+{ cat sales.csv; echo h0,high,2024-01-01,1,1; } > repeated.csv
+code=0
+"$PROGRAM" --date 2024-01-01 repeated.csv > out 2> err || code=$?
+[ "$code" = 1 ]
+[ ! -s out ]
+[ "$(cat err)" = 'line 1000002: repeated-id' ]
+
 # A line has no limit on its length.
 { head -n 1 sales.csv; head -c 50000000 /dev/zero | tr '\0' a; echo ,N,2024-01-01,1,1; } > long.csv
 code=0
