@@ -8,7 +8,7 @@
 2. A price is adjusted to the nearest unit, and a sale whose price would vanish is refused, never studied (P2).
 3. Every figure is exact, however large the amounts, and none is published from fewer sales than the minimum (P4).
 4. A verdict always agrees with the figure that's printed beside it (P3, R11).
-5. No sale is lost or counted twice (P5).
+5. No sale is lost or counted twice, and `*` pools exactly the used sales (P5, R8).
 6. With no trimming, the order of the sales makes no difference (P6).
 7. Bad arguments or bad input never yield a report, or a part of one (P7).
 
