@@ -1,6 +1,7 @@
 // These tests run the real main on a simulated machine.
 import random
-import server/scenarios { CommandResult, run_command, start_command }
+import sim
+import server/scenarios { CommandResult, run_command, start_command, write_file }
 import ./model
 import ./samples { Factor, Sample, header, input_of, random_rows }
 
@@ -150,6 +151,46 @@ test "bad arguments exit with 2, before anything is read" with scenarios {
 test "input that can't be read exits with 3" with scenarios {
   file = each("absent.csv", ".", "''", "'two\nlines'")
   expect_failure(run_tool("--date 2024-01-01 {file}", header), 3, "unreadable")
+}
+
+// An input in which each sale has a price of 100000 and this assessed value.
+fn even_sales(count: Int, assessed: Int) -> Text {
+  var input: Text = header
+  for n in 0..count {
+    input.add("s{n.zero_pad(4)},N,2024-01-01,100000,{assessed}\n")
+  }
+
+  input
+}
+
+// Runs the tool on a file that's overwritten just before the tool's nth file operation. Returns
+// none if it doesn't make that many.
+fn run_overwritten(before: [u8], after: [u8], operation: Int) -> CommandResult? {
+  var outcome: CommandResult? = none
+  scenarios.run(main, autostart: false, files: [("sales.csv", before)], () => {
+    (ended, overwritten) = sim.pause_at_file_operation(
+      operation,
+      1m,
+      () => run_command("--date 2024-01-01 sales.csv"),
+      _ => write_file("sales.csv", after),
+    )
+
+    if overwritten is not none { outcome = ended }
+  })
+
+  outcome
+}
+
+test "a new export that's copied over the file isn't mixed with the old one" with scenarios {
+  outcome =
+    run_overwritten(even_sales(200, 100_000), even_sales(240, 200_000), each(1..=12)) else return
+  if outcome.exit_code == 0 {
+    old_line = "N,200,0,200,1.0000,0.00,1.000,low,neutral"
+    new_line = "N,240,0,240,2.0000,0.00,1.000,low,neutral"
+    expect [old_line, new_line].has(outcome.stdout.lines()[1])
+  } else {
+    expect_failure(outcome, 3, "unreadable")
+  }
 }
 
 test "output that can't be written exits with 3" with scenarios {
