@@ -193,6 +193,30 @@ test "a new export that's copied over the file isn't mixed with the old one" wit
   }
 }
 
+// Up to about 25 KB of input, which takes several reads.
+type SaleCount = Int where 0 <= it <= 800
+
+test "however and whenever the file changes, a run studies one version of it or refuses" (
+  count: SaleCount,
+  other_count: SaleCount?,
+  is_reassessed: Bool,
+  lost_bytes: u8?,
+) with scenarios {
+  // So it may grow, shrink or keep its size, with the old sales or others, and may end mid-line.
+  before = even_sales(count, 100_000)
+  var after = even_sales(other_count else count, if is_reassessed { 200_000 } else { 100_000 })
+  after.truncate(max(after.size - (lost_bytes else 0), 0))
+  undisturbed = [before, after].map(input => run_tool("--date 2024-01-01 sales.csv", input))
+
+  var operation = 1
+  while run_overwritten(before, after, operation) is some(outcome) {
+    if not undisturbed.has(outcome) { expect_failure(outcome, 3, "unreadable") }
+    operation += 1
+  }
+
+  expect operation > 2  // The file was changed after it was opened, too.
+}
+
 test "output that can't be written exits with 3" with scenarios {
   scenarios.run(main, autostart: false, files: [("sales.csv", header)], () => {
     process = start_command("--date 2024-01-01 sales.csv")
