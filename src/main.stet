@@ -10,6 +10,20 @@ import ./output_rules { report_text, trimmed_list_text }
 import ./sales
 import ./study { Study }
 
+// Reads FILE, or standard input if there's none. Fails if a file changes meanwhile, since its bytes
+// could then be part old and part new. `io.read` would take a longer replacement for an append.
+fn read_input(path: Path?) -> List<u8> {
+  file = if path is some(named) {
+    io.open(named)
+  } else {
+    io.open_stdin() else return io.read_stdin()
+  }
+
+  // A pipe or a terminal is meant to change.
+  if file.stat().kind is not :file { return file.reader().read_all() }
+  file.fail_if_changed(() => file.reader().read_all())
+}
+
 fn run_study(input: [u8], chosen: Options) -> Text {
   claim succeeds == (sales.read(input, chosen.date, chosen.rate) succeeds)
   claim if sales.read(input, chosen.date, chosen.rate) returns found {
@@ -50,9 +64,7 @@ fn main() -> u8 {
   chosen = options.parse(Env.args()) catch e { return report_failure(2, e.message()) }
 
   // All of the input is read first, since a failure to read it comes before any bad line.
-  input = io.reader_or_stdin(chosen.file).read_all() catch e {
-    return report_failure(3, "unreadable: {e}")
-  }
+  input = read_input(chosen.file) catch e { return report_failure(3, "unreadable: {e}") }
 
   text = run_study(input, chosen) catch e { return report_failure(1, e.message()) }
   io.write_stdout(text) catch e { return report_failure(3, "unwritable: {e}") }

@@ -1,6 +1,8 @@
 // These tests run the real main on a simulated machine.
+import io
 import random
 import sim
+import system { FakeDisk, FakeStdin }
 import server/scenarios { CommandResult, run_command, start_command, write_file }
 import ./model
 import ./samples { Factor, Sample, header, input_of, random_rows }
@@ -215,6 +217,21 @@ test "however and whenever the file changes, a run studies one version of it or 
   }
 
   expect operation > 2  // The file was changed after it was opened, too.
+}
+
+// A scenario can't redirect standard input from a file, so this calls the reader itself.
+test "a file on standard input is refused if it changes, too"
+    with Fs, Disk, FileInfo, FileControl = FakeDisk.new(), Stdin = FakeStdin.new([]) {
+  io.save("sales.csv", header)
+  Stdin.open_file.answer_next(:ok(io.open("sales.csv").into_handle()))
+  expect read_input(none) == header.bytes
+
+  // It grows after the reader's first two looks at it.
+  short = io.open("sales.csv").stat()
+  io.append_lines("sales.csv", "a,N,2024-01-01,1,1\n")
+  Stdin.open_file.answer_next(:ok(io.open("sales.csv").into_handle()))
+  for _ in 0..2 { Disk.stat_file.answer_next(:ok(short)) }
+  expect read_input(none) fails io.Error { reason: :changed, .. }
 }
 
 test "output that can't be written exits with 3" with scenarios {

@@ -34,6 +34,13 @@ diff expected out
 cat sales.csv | expect_exit 0 "$PROGRAM" --date 2024-01-01 --rate 100 --min 2
 diff expected out
 
+# A named pipe changes while it's read, and unlike a file, it isn't refused for that.
+mkfifo pipe
+timeout 20 sh -c '{ head -n 1 sales.csv; sleep 1; tail -n +2 sales.csv; } > pipe' &
+expect_exit 0 "$PROGRAM" --date 2024-01-01 --rate 100 --min 2 pipe
+diff expected out
+wait
+
 expect_exit 1 "$PROGRAM" --date 2024-01-01 expected
 expect_text err bad-header
 
