@@ -61,6 +61,11 @@ fn main() -> u8 {
     any run_study returned printed { io.printed() == printed.bytes }
   }
 
+  // The study has the options that were parsed, and the bytes of the input that they name.
+  claim before run_study(bytes, used) {
+    options.parse returned used and read_input(used.file) returned bytes
+  }
+
   chosen = options.parse(Env.args()) catch e { return report_failure(2, e.message()) }
 
   // All of the input is read first, since a failure to read it comes before any bad line.
