@@ -15,6 +15,11 @@ test "sales are adjusted, and kept in input order" {
   expect outcome(header) == ""
 }
 
+test "an id is only repeated by the same id, and not by a neighborhood or the header" {
+  expect outcome("{header}\nid,7,2024-01-01,2,1\n7,id,2024-01-01,2,1\n07,07,2024-01-01,2,1")
+    == "id 7 2 500000; 7 id 2 500000; 07 07 2 500000"
+}
+
 test "lines end in LF or CRLF, and the last needs no end" {
   end = each("\n", "\r\n")
   last_end = each("", "\n", "\r\n")
