@@ -1,9 +1,7 @@
 # Notes
 
 ## Open questions
-- **May the header's fields be quoted?** SPEC.md unquotes the fields of "a line", but calls "any other first line" a bad header. The program unquotes the header like any other line, so `"id","neighborhood",…` is accepted, as spreadsheets write it.
-- **Should a neighborhood of five sales be able to lose an outlier?** R5 gives it a cap of 1, but R6's fences then always take in all five, and at factor 3 they take in all of six. The program follows R6, so four ratios of 1 and one of 1000 are published with a COD of 19980.00.
-- **Should the last line have to end?** SPEC.md says no, and the program follows it. So input that was cut short before the run, inside an assessed value, is studied without warning, as if 100000 were 1000. Requiring the end would catch that, but would refuse files that are allowed today.
+None.
 
 ## Rules that must always hold
 1. Only outliers are trimmed, the farthest first, and a neighborhood never loses more than a fifth of its sales (P1).
@@ -20,6 +18,6 @@
 - An option that's repeated is a `bad-option` even if its second value is missing or malformed.
 - `--`, `--help` and `--min=3` are unknown options. An empty argument is a FILE, which is `unreadable`.
 - A failure's line on standard error starts with its code, and then explains it. A sale's is exactly `line N: CODE`.
-- A file whose size or modification time changes while it's being read is `unreadable`, whether it's FILE or comes by `< file`. One that's replaced by a rename is read as it was. A change isn't noticed on standard input that another program has partly read, or that's open for writing too.
+- A file counts as changed during the read if its size or modification time changes, whether it's FILE or comes by `< file`. One that's replaced by a rename is read as it was. A change isn't noticed on standard input that another program has partly read, or that's open for writing too.
 - A pipe that closes before the output is written is `unwritable`, with exit 3.
 - `--trimmed` lists the trimmed sales of suppressed neighborhoods too, so `--min` and `--cod` don't affect it.
