@@ -1,16 +1,19 @@
 # Notes
 
 ## Open questions
-None.
+- **Should a factor ever print as 0.0000?** By R16 it does when a line's median is over 20,000 times the legal level, as when its sales are all for a nominal price of 1. Multiplying by it would wipe out the assessments. The program follows R16, since P10 wants a factor on every high line.
 
 ## Rules that must always hold
 1. Only outliers are trimmed, the farthest first, and a neighborhood never loses more than a fifth of its sales (P1).
 2. A price is adjusted to the nearest unit, and a sale whose price would vanish is refused, never studied (P2).
 3. Every figure is exact, however large the amounts, and none is published from fewer sales than the minimum (P4).
-4. A verdict always agrees with the figure that's printed beside it (P3, R11).
+4. A verdict always agrees with the figure that's printed beside it (P3, R11, R14, R15).
 5. No sale is lost or counted twice, and `*` pools exactly the used sales (P5, R8).
 6. With no trimming, the order of the sales makes no difference (P6).
 7. Bad arguments or bad input never yield a report, or a part of one (P7).
+8. A line's counts and median are the same in both reports, and a printed interval contains the printed median (P8).
+9. A line is called low, high, below or above only when its whole printed interval lies on that side of the band (P9).
+10. A factor is printed exactly on the low and high lines, over 1 if low and under 1 if high (P10).
 
 ## Other rules
 - A CR is part of a line's end only before an LF. One at the very end of the input stays in the last field, which is then malformed.
