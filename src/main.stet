@@ -1,5 +1,5 @@
 // ratio-study --date YYYY-MM-DD [--rate N] [--trim none|1.5|3] [--min N] [--cod N] [--trimmed]
-// [FILE]
+// [--level N] [--tolerance T] [--confidence 90|95] [FILE]
 //
 // Compares assessed values with sale prices, as SPEC.md describes. Only this module uses ports.
 import io
@@ -28,22 +28,20 @@ fn run_study(input: [u8], chosen: Options) -> Text {
   claim succeeds == (sales.read(input, chosen.date, chosen.rate) succeeds)
   claim if sales.read(input, chosen.date, chosen.rate) returns found {
     if Study(found, chosen.trim) returns expected {
-      succeeds
-        and result
-          == if chosen.lists_trimmed {
-            trimmed_list_text(expected)
-          } else {
-            report_text(expected, chosen.minimum, chosen.cod_limit)
-          }
+      succeeds and match chosen.output {
+        :report => result == report_text(expected, chosen.minimum, chosen.cod_limit)
+        :trimmed_list => result == trimmed_list_text(expected)
+        :level_report(_) => true
+      }
     }
   }
 
   all_sales = sales.read(input, chosen.date, chosen.rate)
   studied = Study(all_sales, chosen.trim)
-  if chosen.lists_trimmed {
-    output.trimmed_list(studied)
-  } else {
-    output.report(studied, chosen.minimum, chosen.cod_limit)
+  match chosen.output {
+    :report => output.report(studied, chosen.minimum, chosen.cod_limit)
+    :trimmed_list => output.trimmed_list(studied)
+    :level_report(standard) => output.level_report(studied, chosen.minimum, standard)
   }
 }
 

@@ -4,11 +4,15 @@ must not panic
 
 import system { Setting }
 import ./fields { parse_date, parse_integer }
+import ./estimates { Confidence }
+import ./levels { LegalLevel, Standard, Tolerance }
 import ./ratios { Rate, StudyDate }
 import ./trimming { DoubledFactor }
 import ./verdicts { CodLimit }
 
 pub type Minimum = Int where 1 <= it <= 1_000_000
+
+pub type Output = report | trimmed_list | level_report(Standard)
 
 pub data Options {
   date: StudyDate,
@@ -16,7 +20,7 @@ pub data Options {
   trim: DoubledFactor,
   minimum: Minimum,
   cod_limit: CodLimit,
-  lists_trimmed: Bool,
+  output: Output,
   file: Path?,  // This is none for standard input.
 }
 
@@ -24,6 +28,7 @@ pub type UsageError =
   | unknown_option
   | repeated_option(Option)
   | second_file
+  | second_output
   | missing_value(Option)
   | bad_value(Option)
   | missing_date
@@ -35,6 +40,9 @@ pub table Option | takes: Str {
   min            | "an integer from 1 to 1000000"
   cod            | "an integer from 5 to 100"
   trimmed        | "no value"
+  level          | "an integer from 1 to 100"
+  tolerance      | "an integer from 1 to 50"
+  confidence     | "90 or 95"
 }
 
 // An argument's own text is left out, so that the message is always one line with one code.
@@ -43,6 +51,7 @@ pub fn UsageError.message(self) -> Text {
     :unknown_option => "bad-option: the options are --{Option.all.map(o => o.name).join(", --")}"
     :repeated_option(option) => "bad-option: --{option.name} is given twice"
     :second_file => "bad-option: only one FILE can be read"
+    :second_output => "bad-option: --level and --trimmed can't go together"
     :missing_value(option) => "missing-value: --{option.name} takes {option.takes}"
     :bad_value(option) => "bad-value: --{option.name} takes {option.takes}"
     :missing_date => "missing-date: --date YYYY-MM-DD is required"
@@ -53,6 +62,7 @@ pub fn UsageError.message(self) -> Text {
 pub fn parse(arguments: [Setting]) -> Options {
   var date: StudyDate? = none, rate: Rate = 0, trim: DoubledFactor = 3
   var minimum: Minimum = 5, cod_limit: CodLimit = 15
+  var level: LegalLevel? = none, tolerance: Tolerance = 10, confidence: Confidence = :ninety_five
   var file: Path? = none, has_operand = false
   var given = List<Option>(), at = 0
   while at < arguments.size {
@@ -68,6 +78,7 @@ pub fn parse(arguments: [Setting]) -> Options {
     option = option_named(argument) else fail UsageError.unknown_option
     if given.has(option) { fail UsageError.repeated_option(option) }
     given.push(option)
+    if given.has(:level) and given.has(:trimmed) { fail UsageError.second_output }
     if option is :trimmed { continue }
 
     value: Str = arguments.get(at) else fail UsageError.missing_value(option)
@@ -79,8 +90,19 @@ pub fn parse(arguments: [Setting]) -> Options {
       :trim => trim = parse_trim(value) else fail bad_value
       :min => minimum = parse_minimum(value) else fail bad_value
       :cod => cod_limit = parse_cod_limit(value) else fail bad_value
+      :level => level = parse_level(value) else fail bad_value
+      :tolerance => tolerance = parse_tolerance(value) else fail bad_value
+      :confidence => confidence = parse_confidence(value) else fail bad_value
       :trimmed => never
     }
+  }
+
+  output: Output = if level is some(legal) {
+    :level_report(Standard { level: legal, tolerance, confidence })
+  } else if given.has(:trimmed) {
+    :trimmed_list
+  } else {
+    :report
   }
 
   Options {
@@ -89,7 +111,7 @@ pub fn parse(arguments: [Setting]) -> Options {
     trim,
     minimum,
     cod_limit,
-    lists_trimmed: given.has(:trimmed),
+    output,
     file,
   }
 }
@@ -101,6 +123,16 @@ fn parse_rate(value: Str) -> Rate? { Rate.of(try parse_integer(value)) }
 fn parse_minimum(value: Str) -> Minimum? { Minimum.of(try parse_integer(value)) }
 
 fn parse_cod_limit(value: Str) -> CodLimit? { CodLimit.of(try parse_integer(value)) }
+
+fn parse_level(value: Str) -> LegalLevel? { LegalLevel.of(try parse_integer(value)) }
+
+fn parse_tolerance(value: Str) -> Tolerance? { Tolerance.of(try parse_integer(value)) }
+
+table parse_confidence(value: Str) -> Confidence? {
+  "90" => :ninety
+  "95" => :ninety_five
+  else => none
+}
 
 table parse_trim(value: Str) -> DoubledFactor? {
   "none" => 0

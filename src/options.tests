@@ -6,7 +6,7 @@ test "only the date is required" {
   options = parse_line("--date 2024-01-01")
   expect "{options.date}" == "2024-01-01"
   expect (options.rate, options.trim, options.minimum, options.cod_limit) == (0, 3, 5, 15)
-  expect not options.lists_trimmed and options.file is none
+  expect options.output is :report and options.file is none
 }
 
 test "arguments come in any order" {
@@ -14,7 +14,7 @@ test "arguments come in any order" {
     parse_line("--cod 100 --trimmed in.csv --rate -500 --min 1000000 --trim 3 --date 2024-01-01")
   expect (options.rate, options.trim, options.minimum, options.cod_limit)
     == (-500, 6, 1_000_000, 100)
-  expect options.lists_trimmed and options.file is not none
+  expect options.output is :trimmed_list and options.file is not none
 }
 
 test "the other end of each range is allowed, and a dash is standard input" {
@@ -37,6 +37,42 @@ test "a value that's malformed or out of range is refused" {
   }
 
   for value in ["4", "101", "015"] { expect parse_line("--cod {value}") fails :bad_value(:cod) }
+}
+
+test "the level's tolerance is 10 and its confidence 95, unless they're given" {
+  (arguments, standard) = each(
+    ("--level 35", Standard { level: 35, tolerance: 10, confidence: :ninety_five }),
+    (
+      "--level 1 --tolerance 50 --confidence 90",
+      Standard { level: 1, tolerance: 50, confidence: :ninety },
+    ),
+    (
+      "--confidence 95 --tolerance 1 --level 100",
+      Standard { level: 100, tolerance: 1, confidence: :ninety_five },
+    ),
+  )
+  expect parse_line("--date 2024-01-01 {arguments}").output == :level_report(standard)
+}
+
+test "the level's options are written as --min is, and checked even without --level" {
+  for value in ["0", "101", "-1", "+1", "035", "35.0"] {
+    expect parse_line("--level {value}") fails :bad_value(:level)
+  }
+
+  for value in ["0", "51", "05"] {
+    expect parse_line("--tolerance {value}") fails :bad_value(:tolerance)
+  }
+
+  for value in ["91", "99", "090", "+95", "0.95"] {
+    expect parse_line("--confidence {value}") fails :bad_value(:confidence)
+  }
+}
+
+test "the later of --level and --trimmed is refused, before its value is looked at" {
+  expect parse_line(
+    each("--level 1 --trimmed", "--trimmed --level 1", "--trimmed --level 0", "--trimmed --level")
+  ) fails :second_output
+  expect parse_line(each("--level 0 --trimmed", "--level --trimmed")) fails :bad_value(:level)
 }
 
 test "the argument after a value option is always its value" {
@@ -112,7 +148,8 @@ fn parsed(words: [Text]) -> Text {
 
   limits = "{chosen.minimum} {chosen.cod_limit}"
   reads_file = chosen.file is not none
-  "{chosen.date} {chosen.rate} {chosen.trim} {limits} {chosen.lists_trimmed} {reads_file}"
+  lists_trimmed = chosen.output is :trimmed_list
+  "{chosen.date} {chosen.rate} {chosen.trim} {limits} {lists_trimmed} {reads_file}"
 }
 
 test "any four of these pieces, in any order, are read as a plain model reads them" {

@@ -1,9 +1,11 @@
-// The text of the report and of the trimmed list.
+// The text of the report, the level report and the trimmed list.
 must not panic
 
 part proofs/output
 
 import big { Integer }
+import ./estimates { Estimate, PrintedRatio, estimate }
+import ./levels { Standard, against_jurisdiction, against_law, correcting_factor }
 import ./options { Minimum }
 import ./output_rules {
   count_columns, decimal_text, figure_columns, line_about, listed_line, neighborhood_lines,
@@ -42,7 +44,7 @@ pub fn report(studied: Study, minimum: Minimum, cod_limit: CodLimit) -> Text {
 fn report_line(area: Area, minimum: Minimum, cod_limit: CodLimit) -> Text {
   claim result == area_line(area, minimum, cod_limit)
 
-  counts = "{area.name},{area.sale_count},{area.trimmed.size},{area.used.size}"
+  counts = name_and_counts(area)
   figures = summarize(area.used, minimum) else return "{counts},-,-,-,suppressed,suppressed\n"
 
   median = with_decimals(figures.median, 4)
@@ -50,6 +52,48 @@ fn report_line(area: Area, minimum: Minimum, cod_limit: CodLimit) -> Text {
   prd = with_decimals(figures.prd, 3)
   verdicts = "{uniformity(figures.cod, cod_limit).name},{equity(figures.prd).name}"
   "{counts},{median},{cod},{prd},{verdicts}\n"
+}
+
+pub fn level_report(studied: Study, minimum: Minimum, standard: Standard) -> Text {
+  // The last line's estimate comes first, since the others are compared with its median.
+  whole = studied.jurisdiction()
+  pooled = estimate(whole.used, minimum, standard.confidence)
+  overall = pooled?.median()
+
+  var text = "neighborhood,sales,trimmed,used,median,lower,upper,level,relative,factor\n"
+  for area in studied.neighborhoods {
+    own = estimate(area.used, minimum, standard.confidence)
+    text.add(level_line(area, own, standard, relative_word(own, overall)))
+  }
+
+  text.add(level_line(whole, pooled, standard, "-"))
+  text
+}
+
+// The jurisdiction pools every neighborhood, so it has a median if any of them does.
+fn relative_word(own: Estimate?, overall: PrintedRatio?) -> Str {
+  found = own else return "suppressed"
+  against_jurisdiction(found, overall else never).relative_word
+}
+
+fn level_line(area: Area, own: Estimate?, standard: Standard, relative: Str) -> Text {
+  counts = name_and_counts(area)
+  found = own else return "{counts},-,-,-,suppressed,{relative},-\n"
+
+  median = figure_or_dash(found.median())
+  lower = figure_or_dash(found.interval?.lower)
+  upper = figure_or_dash(found.interval?.upper)
+  level = against_law(found, standard).level_word
+  factor = figure_or_dash(correcting_factor(found, standard))
+  "{counts},{median},{lower},{upper},{level},{relative},{factor}\n"
+}
+
+fn name_and_counts(area: Area) -> Text {
+  "{area.name},{area.sale_count},{area.trimmed.size},{area.used.size}"
+}
+
+fn figure_or_dash(ten_thousandths: Int?) -> Text {
+  with_decimals(Integer.from_int(ten_thousandths else return "-"), 4)
 }
 
 pub fn trimmed_list(studied: Study) -> Text {
