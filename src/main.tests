@@ -5,7 +5,7 @@ import sim
 import system { FakeDisk, FakeStdin }
 import server/scenarios { CommandResult, run_command, start_command, write_file }
 import ./model
-import ./samples { Factor, Sample, header, input_of, random_rows }
+import ./samples { Factor, Sample, arguments_of, header, input_of, random_law, random_rows }
 
 const report_header = "neighborhood,sales,trimmed,used,median,cod,prd,uniformity,equity\n"
 
@@ -347,7 +347,7 @@ type SmallMinimum = Int where 1 <= it <= 8
 type AnyRate = Int where -500 <= it <= 500
 type AnyCod = Int where 5 <= it <= 100
 
-test "both outputs match the model's" (
+test "all three outputs match the model's" (
   seed: u64,
   rate: AnyRate,
   factor: Factor,
@@ -362,23 +362,34 @@ test "both outputs match the model's" (
     == CommandResult { stdout: model.report(input_of(rows), choices) }
   expect run_tool("{arguments} --trimmed", input_of(rows))
     == CommandResult { stdout: model.trimmed_list(input_of(rows), choices) }
+
+  law = random_law(edit rng)
+  expect run_tool("{arguments} {arguments_of(law)}", input_of(rows))
+    == CommandResult { stdout: model.level_report(input_of(rows), choices, law) }
 }
 
 fn expect_as_modeled(sample: Sample) {
   reported = run_tool(sample.arguments, sample.input)
   listed = run_tool("{sample.arguments} --trimmed", sample.input)
+  judged = run_tool("{sample.arguments} {arguments_of(sample.law)}", sample.input)
   report = model.report(sample.input, sample.choices) catch failure {
     expect_failure(reported, 1, failure.start)
-    expect listed == reported
+    expect listed == reported and judged == reported
     return
   }
 
   expect reported == CommandResult { stdout: report }
   expect listed == CommandResult { stdout: model.trimmed_list(sample.input, sample.choices) }
+  expect judged
+    == CommandResult { stdout: model.level_report(sample.input, sample.choices, sample.law) }
 }
 
 test "runs with any dates and amounts match the model's" (seed: u64) with scenarios {
   expect_as_modeled(samples.draw(seed))
+}
+
+test "runs near the legal level match the model's" (seed: u64) with scenarios {
+  expect_as_modeled(samples.draw_near_law(seed))
 }
 
 test "runs with odd or bad lines match the model's" (seed: u64) with scenarios {
@@ -386,7 +397,9 @@ test "runs with odd or bad lines match the model's" (seed: u64) with scenarios {
 }
 
 test "so do the samples that are known to reach the rare cases" with scenarios {
-  expect_as_modeled(samples.draw(u64(each(0..samples.known_count))))
+  seed = u64(each(0..samples.known_count))
+  expect_as_modeled(samples.draw(seed))
+  expect_as_modeled(samples.draw_near_law(seed))
 }
 
 test "and those that are known to reach every failure" with scenarios {
@@ -414,7 +427,7 @@ test "P6: with no trimming, the order of the sales makes no difference" (seed: u
     with scenarios {
   var rng = random.new(seed)
   var rows = random_rows(edit rng)
-  arguments = "--date 2024-01-15 --trim none --min 2 --rate {rate}"
+  arguments = "--date 2024-01-15 --trim none --min 2 --rate {rate} {each("", "--level 90")}"
   before = run_tool(arguments, input_of(rows))
   expect before.exit_code == 0
 

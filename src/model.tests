@@ -1,4 +1,4 @@
-// A slow, plain version of the input's format and R1 to R12, written from SPEC.md's words. It calls
+// A slow, plain version of the input's format and R1 to R17, written from SPEC.md's words. It calls
 // none of the program, and none of the library's readers of dates and numbers.
 import big { Integer }
 
@@ -6,6 +6,9 @@ pub data Row { id: Text, neighborhood: Text, year: Int, month: Int, price: Int, 
 
 // The year and the month are the valuation date's.
 pub data Choices { year: Int, month: Int, rate: Int, t: Int, min: Int, cod: Int }
+
+// The values of --level, --tolerance and --confidence.
+pub data Law { n: Int, t: Int, confidence: Int }
 
 // How the line on standard error starts, for input that's refused. A sale's is the whole line.
 pub data Failure { start: Text }
@@ -217,6 +220,73 @@ pub fn trimmed_list(input: [u8], choices: Choices) -> Text {
   var text = "id,neighborhood,adjusted,ratio\n"
   for sale in sales.filter(each_sale => trimmed.has(each_sale.line)) {
     text += "{sale.row.id},{sale.row.neighborhood},{sale.adjusted},{decimal(sale.r, 6)}\n"
+  }
+
+  text
+}
+
+// R13's lower and upper.
+fn bounds(used: [Measured], confidence: Int) -> (i128, i128)? {
+  x = used.map(sale => sale.r).sorted()
+  n = x.size
+  z = if confidence == 95 { 1960 } else { 1645 }
+  var found: (i128, i128)? = none
+  for k in 1..=n {
+    d = n + 1 - 2 * k
+    if d > 0 and 1_000_000 * d * d >= z * z * n {
+      found = (round(x[k - 1], 100), round(x[n + 1 - k - 1], 100))
+    }
+  }
+
+  found
+}
+
+fn level_of(lower: i128, upper: i128, law: Law) -> Str {
+  (start, end) = (law.n * (100 - law.t), law.n * (100 + law.t))
+  if upper < start { return "low" }
+  if lower > end { return "high" }
+  if [lower, upper].all(bound => start <= bound <= end) { "within" } else { "unsure" }
+}
+
+fn relative_of(lower: i128, upper: i128, median: i128) -> Str {
+  if 20 * upper < 19 * median { return "below" }
+  if 20 * lower > 21 * median { return "above" }
+  if [lower, upper].all(bound => 20 * (bound - median).abs() <= median) {
+    "within"
+  } else {
+    "unsure"
+  }
+}
+
+// The five columns after the median.
+fn level_columns(used: [Measured], pool: [Measured], min: Int, law: Law) -> List<Text> {
+  if used.size < min { return ["-", "-", "suppressed", "suppressed", "-"] }
+
+  (lower, upper) = bounds(used, law.confidence) else return ["-", "-", "unsure", "unsure", "-"]
+  level = level_of(lower, upper, law)
+  relative = relative_of(lower, upper, round(m2(pool), 200))
+  factor = decimal(round(200_000_000 * law.n, m2(used)), 4)
+  [
+    decimal(lower, 4),
+    decimal(upper, 4),
+    level,
+    relative,
+    if level == "low" or level == "high" { factor } else { "-" },
+  ]
+}
+
+pub fn level_report(input: [u8], choices: Choices, law: Law) -> Text {
+  sales = read(input, choices)
+  trimmed = trimmed_lines(sales, choices.t)
+  pool = sales.filter(sale => not trimmed.has(sale.line))
+  var text = "neighborhood,sales,trimmed,used,median,lower,upper,level,relative,factor\n"
+  for line in report(input, choices).lines()[1..] {
+    first_five = line.split(',').list()[..5]
+    name = first_five[0]
+    used = pool.filter(sale => name == "*" or sale.row.neighborhood == name)
+    var rest = level_columns(used, pool, choices.min, law)
+    if name == "*" { rest[3] = "-" }
+    text += "{first_five.join(",")},{rest.join(",")}\n"
   }
 
   text

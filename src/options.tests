@@ -100,8 +100,8 @@ test "the leftmost mistake is reported, and a missing date last" {
 
 // Each option, a good value for each, and some arguments that look like one or the other.
 const vocabulary: List<Text> = [
-  "--date", "--rate", "--trim", "--min", "--cod", "--trimmed", "2024-01-01", "3", "7", "-7", "-",
-  "--min ", "",
+  "--date", "--rate", "--trim", "--min", "--cod", "--trimmed", "--level", "--tolerance",
+  "--confidence", "2024-01-01", "3", "7", "-7", "-", "--min ", "",
 ]
 
 const good_values: List<(Text, Text)> = [
@@ -113,6 +113,11 @@ const good_values: List<(Text, Text)> = [
   ("--min", "3"),
   ("--min", "7"),
   ("--cod", "7"),
+  ("--level", "3"),
+  ("--level", "7"),
+  ("--tolerance", "3"),
+  ("--tolerance", "7"),
+  ("--confidence", "90"),
 ]
 
 // SPEC.md's rules for the arguments in `vocabulary`. Returns the failure's code, or the choices.
@@ -124,6 +129,11 @@ fn modeled(words: [Text]) -> Text {
     takes_value = good_values.any(((option, _)) => option == word)
     key = if is_file { "FILE" } else { word }
     if given.has(key) or not (is_file or takes_value or word == "--trimmed") { return "bad-option" }
+
+    if (word == "--level" and given.has("--trimmed"))
+        or (word == "--trimmed" and given.has("--level")) {
+      return "bad-option"
+    }
 
     given[key] = word
     if takes_value {
@@ -138,7 +148,16 @@ fn modeled(words: [Text]) -> Text {
   t = if given.has("--trim") { 6 } else { 3 }
   limits = "{given.get("--min") else "5"} {given.get("--cod") else "15"}"
   reads_file = (given.get("FILE") else "-") != "-"
-  "{date} {given.get("--rate") else "0"} {t} {limits} {given.has("--trimmed")} {reads_file}"
+  z = if given.has("--confidence") { 1645 } else { 1960 }
+  output = if given.get("--level") is some(level) {
+    "{level} {given.get("--tolerance") else "10"} {z}"
+  } else if given.has("--trimmed") {
+    "list"
+  } else {
+    "report"
+  }
+
+  "{date} {given.get("--rate") else "0"} {t} {limits} {output} {reads_file}"
 }
 
 fn parsed(words: [Text]) -> Text {
@@ -148,8 +167,13 @@ fn parsed(words: [Text]) -> Text {
 
   limits = "{chosen.minimum} {chosen.cod_limit}"
   reads_file = chosen.file is not none
-  lists_trimmed = chosen.output is :trimmed_list
-  "{chosen.date} {chosen.rate} {chosen.trim} {limits} {lists_trimmed} {reads_file}"
+  output = match chosen.output {
+    :report => "report"
+    :trimmed_list => "list"
+    :level_report(standard) => "{standard.level} {standard.tolerance} {standard.confidence.z}"
+  }
+
+  "{chosen.date} {chosen.rate} {chosen.trim} {limits} {output} {reads_file}"
 }
 
 test "any four of these pieces, in any order, are read as a plain model reads them" {

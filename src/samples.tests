@@ -34,8 +34,21 @@ pub table Factor | text: Str | t: Int {
   outer          | "3"       | 6
 }
 
-// One run. `arguments` spells out `choices`.
-pub data Sample { arguments: Text, choices: model.Choices, input: List<u8> }
+// Half the levels are near the ratios of ordinary sales, so that every verdict is common.
+pub fn random_law(edit rng: random.Rng) -> model.Law {
+  model.Law {
+    n: between(edit rng, one_of(edit rng, [1, 85]), 100),
+    t: between(edit rng, 1, one_of(edit rng, [10, 50])),
+    confidence: one_of(edit rng, [90, 95]),
+  }
+}
+
+pub fn arguments_of(law: model.Law) -> Text {
+  "--level {law.n} --tolerance {law.t} --confidence {law.confidence}"
+}
+
+// One run. `arguments` spells out `choices`, and `law` is for the level report.
+pub data Sample { arguments: Text, choices: model.Choices, law: model.Law, input: List<u8> }
 
 // Draws from all the dates, rates and amounts that SPEC.md allows.
 pub fn draw(seed: u64) -> Sample {
@@ -61,7 +74,7 @@ pub fn draw(seed: u64) -> Sample {
   date = "{choices.year}-{choices.month.zero_pad(2)}-{between(edit rng, 1, 28).zero_pad(2)}"
   limits = "--min {choices.min} --cod {choices.cod}"
   arguments = "--date {date} --rate {choices.rate} --trim {factor.text} {limits}"
-  Sample { arguments, choices, input: input_of(rows).into_bytes() }
+  Sample { arguments, choices, law: random_law(edit rng), input: input_of(rows).into_bytes() }
 }
 
 // Byte order differs here from alphabetical and numerical order, and some names begin others.
@@ -131,6 +144,49 @@ test "the known samples reach each refusal, each verdict, long lists and huge fi
 
   // A COD of 20 digits and a point is too large for an Int.
   expect outputs.lines().any(line => line.split(',').get(5) is some(cod) and cod.size > 20)
+}
+
+// Each neighborhood is assessed at a level of its own, near the legal one. The ratios are at or
+// just beside whole percents of that, so that bounds often fall on the ends of a band.
+pub fn draw_near_law(seed: u64) -> Sample {
+  sample = draw(seed)
+  var rng = random.new(~seed)
+  var rows = List<model.Row>()
+  for neighborhood in neighborhoods {
+    center = between(edit rng, 88, 112)
+    for _ in 0..rng.below(16) {
+      percent = center + between(edit rng, -2, 2)
+      rows.push(model.Row {
+        id: "s{rows.size}",
+        neighborhood,
+        year: sample.choices.year,
+        month: sample.choices.month,
+        price: 1_000_000,
+        assessed: 100 * sample.law.n * percent + one_of(edit rng, [-51, -50, 0, 49, 50]),
+      })
+    }
+  }
+
+  Sample { ..sample, input: input_of(rows).into_bytes() }
+}
+
+test "the known samples reach each verdict of the level report, and extreme factors" {
+  var levels = Set<Text>(), relatives = Set<Text>(), factors = Set<Text>()
+  for seed in 0..known_count {
+    for sample in [draw(u64(seed)), draw_near_law(u64(seed))] {
+      text = model.level_report(sample.input, sample.choices, sample.law) catch _ { continue }
+      for line in text.lines()[1..] {
+        [.., level, relative, factor] = line.split(',').list() else never
+        levels.add(level)
+        relatives.add(relative)
+        factors.add(factor)
+      }
+    }
+  }
+
+  expect levels.keys().sorted().join(" ") == "high low suppressed unsure within"
+  expect relatives.keys().sorted().join(" ") == "- above below suppressed unsure within"
+  expect factors.has("0.0000") and factors.any(factor => factor.size >= "1000.0000".size)
 }
 
 // The first lines of a sample, with quotes, CRLFs and empty lines, and most often with mistakes.
