@@ -21,6 +21,23 @@ END
 "$PROGRAM" --date 2024-01-01 sales.csv > out
 diff expected out
 
+cat > expected <<END
+neighborhood,sales,trimmed,used,median,lower,upper,level,relative,factor
+high,500000,100000,400000,999999999999.0000,999999999999.0000,999999999999.0000,high,above,0.0000
+low,500000,0,500000,0.0000,0.0000,0.0000,low,within,1000000.0000
+*,1000000,100000,900000,0.0000,0.0000,0.0000,low,-,1000000.0000
+END
+"$PROGRAM" --date 2024-01-01 --level 100 sales.csv > out
+diff expected out
+
+# The nth smallest of these ratios is n ten-thousandths, so the bounds show that k is 499020.
+awk 'BEGIN {
+  print "id,neighborhood,date,price,assessed"
+  for (i = 0; i < 1000000; i++) print "s" i ",N,2024-01-01,10000," (i * 7919 % 1000000 + 1)
+}' > ranked.csv
+"$PROGRAM" --date 2024-01-01 --level 100 ranked.csv > out
+[ "$(tail -n 1 out)" = '*,1000000,0,1000000,50.0001,49.9020,50.0981,high,-,0.0200' ]
+
 awk -F, 'BEGIN { print "id,neighborhood,adjusted,ratio" } $5 == "1" { print $1 ",high,1,1.000000" }' \
   sales.csv > expected
 "$PROGRAM" --date 2024-01-01 --trimmed < sales.csv > out
@@ -35,6 +52,10 @@ awk -F, -v OFS=, 'NR > 1 { $2 = $1 } { print }' sales.csv > scattered.csv
 "$PROGRAM" --date 2024-01-01 scattered.csv > out
 sed '$d' out | cmp expected -
 [ "$(tail -n 1 out | cut -d, -f1-4)" = '*,1000000,0,1000000' ]
+
+cut -d, -f1-5 out > expected
+"$PROGRAM" --date 2024-01-01 --level 100 scattered.csv > out
+cut -d, -f1-5 out | cmp expected -
 
 # An id is remembered however long ago it was seen, and a bad last line leaves no report.
 { cat sales.csv; echo h0,high,2024-01-01,1,1; } > repeated.csv
