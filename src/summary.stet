@@ -11,7 +11,7 @@ pub data Valuation { adjusted: AdjustedPrice, assessed: Amount, ratio: Ratio }
 // extreme amounts, COD outgrows an Int, and so do the products that PRD comes from.
 pub data Figures { median: Integer, cod: Integer, prd: Integer }
 
-spec fn m2_among(used: [Valuation]) -> Int {
+pub spec fn m2_among(used: [Valuation]) -> Int {
   if used.size > Size.max_items() { return 0 }  // No list that a program holds is that long.
   m2_of(used.map(sale => sale.ratio).sorted())
 }
