@@ -61,6 +61,12 @@ pub spec fn is_estimate_of(found: Estimate, used: [Valuation], confidence: Confi
     }
 }
 
+pub proof fn bounds_ignore_order(a: [Valuation], b: [Valuation], confidence: Confidence) {
+  require is_permutation(a, b)
+  claim lower_of(a, confidence) == lower_of(b, confidence)
+  claim upper_of(a, confidence) == upper_of(b, confidence)
+}
+
 // P8
 pub proof fn interval_holds_median(used: [Valuation], confidence: Confidence) {
   require k_of(used.size, confidence) > 0

@@ -6,7 +6,7 @@ import io
 import system
 import ./options { Options }
 import ./output
-import ./output_rules { report_text, trimmed_list_text }
+import ./output_rules { level_report_text, report_text, trimmed_list_text }
 import ./sales
 import ./study { Study }
 
@@ -31,7 +31,7 @@ fn run_study(input: [u8], chosen: Options) -> Text {
       succeeds and match chosen.output {
         :report => result == report_text(expected, chosen.minimum, chosen.cod_limit)
         :trimmed_list => result == trimmed_list_text(expected)
-        :level_report(_) => true
+        :level_report(standard) => result == level_report_text(expected, chosen.minimum, standard)
       }
     }
   }

@@ -4,16 +4,20 @@ must not panic
 part proofs/output
 
 import big { Integer }
-import ./estimates { Estimate, PrintedRatio, estimate }
-import ./levels { Standard, against_jurisdiction, against_law, correcting_factor }
+import ./estimates { Estimate, PrintedRatio, estimate, is_estimate_of, k_of, lower_of, upper_of }
+import ./levels {
+  Standard, against_jurisdiction, against_law, correcting_factor, factor_of, follows_the_rules,
+  level_of,
+}
 import ./options { Minimum }
 import ./output_rules {
-  count_columns, decimal_text, figure_columns, line_about, listed_line, neighborhood_lines,
+  Columns, columns_ignore_order, count_columns, decimal_text, figure_columns, figure_if, level_word,
+  level_report_text, line_about, listed_line, neighborhood_lines, overall_median, relative_column,
   report_text, trimmed_list_text,
 }
 import ./sales { Sale }
 import ./study { Area, Study, members, trimmed_among, used_among }
-import ./summary { figures_ignore_order, summarize }
+import ./summary { Valuation, figures_ignore_order, median_of, summarize }
 import ./verdicts { CodLimit, equity, uniformity }
 
 pub fn report(studied: Study, minimum: Minimum, cod_limit: CodLimit) -> Text {
@@ -23,26 +27,33 @@ pub fn report(studied: Study, minimum: Minimum, cod_limit: CodLimit) -> Text {
   spec header = text.bytes
   for index, area in studied.neighborhoods {
     invariant text
-      == header + neighborhood_lines(studied.neighborhoods[..index], studied, minimum, cod_limit)
+      == header
+        + neighborhood_lines(studied.neighborhoods[..index], studied, minimum, :measures(cod_limit))
 
     proof area_line_is_about(
       area,
       members(studied.sales, area.name.bytes),
       studied,
       minimum,
-      cod_limit,
+      :measures(cod_limit),
     )
     text.add(report_line(area, minimum, cod_limit))
   }
 
   whole = studied.jurisdiction()
-  proof area_line_is_about(whole, range_list(0, studied.sales.size), studied, minimum, cod_limit)
+  proof area_line_is_about(
+    whole,
+    range_list(0, studied.sales.size),
+    studied,
+    minimum,
+    :measures(cod_limit),
+  )
   text.add(report_line(whole, minimum, cod_limit))
   text
 }
 
 fn report_line(area: Area, minimum: Minimum, cod_limit: CodLimit) -> Text {
-  claim result == area_line(area, minimum, cod_limit)
+  claim result == area_line(area, minimum, :measures(cod_limit))
 
   counts = name_and_counts(area)
   figures = summarize(area.used, minimum) else return "{counts},-,-,-,suppressed,suppressed\n"
@@ -55,23 +66,55 @@ fn report_line(area: Area, minimum: Minimum, cod_limit: CodLimit) -> Text {
 }
 
 pub fn level_report(studied: Study, minimum: Minimum, standard: Standard) -> Text {
+  claim result == level_report_text(studied, minimum, standard)
+
   // The last line's estimate comes first, since the others are compared with its median.
   whole = studied.jurisdiction()
   pooled = estimate(whole.used, minimum, standard.confidence)
   overall = pooled?.median()
+  spec all = range_list(0, studied.sales.size)
+  proof figures_ignore_order(whole.used, used_among(studied.sales, studied.t, all))
+  prove if overall is some(median) { median == overall_median(studied) }
+  prove every area in studied.neighborhoods { area.used.size <= whole.used.size }
 
   var text = "neighborhood,sales,trimmed,used,median,lower,upper,level,relative,factor\n"
-  for area in studied.neighborhoods {
+  spec header = text.bytes
+  spec columns = Columns.levels(standard, overall_median(studied))
+  for index, area in studied.neighborhoods {
+    invariant text
+      == header + neighborhood_lines(studied.neighborhoods[..index], studied, minimum, columns)
+
     own = estimate(area.used, minimum, standard.confidence)
-    text.add(level_line(area, own, standard, relative_word(own, overall)))
+    relative = relative_word(own, overall)
+    proof relative_word_is_column(
+      area.used,
+      own,
+      minimum,
+      standard,
+      overall,
+      overall_median(studied),
+    )
+    proof level_line_is_area_line(area, own, minimum, standard, relative, overall_median(studied))
+    proof area_line_is_about(
+      area,
+      members(studied.sales, area.name.bytes),
+      studied,
+      minimum,
+      columns,
+    )
+    text.add(level_line(area, own, standard, relative))
   }
 
+  proof level_line_is_area_line(whole, pooled, minimum, standard, "-", none)
+  proof area_line_is_about(whole, all, studied, minimum, :levels(standard, none))
   text.add(level_line(whole, pooled, standard, "-"))
   text
 }
 
 // The jurisdiction pools every neighborhood, so it has a median if any of them does.
 fn relative_word(own: Estimate?, overall: PrintedRatio?) -> Str {
+  proved require if own is not none { overall is not none }
+
   found = own else return "suppressed"
   against_jurisdiction(found, overall else never).relative_word
 }
@@ -93,6 +136,9 @@ fn name_and_counts(area: Area) -> Text {
 }
 
 fn figure_or_dash(ten_thousandths: Int?) -> Text {
+  proved require if ten_thousandths is some(units) { units >= 0 }
+  claim result == if ten_thousandths is some(units) { decimal_text(units, 4) } else { "-".bytes }
+
   with_decimals(Integer.from_int(ten_thousandths else return "-"), 4)
 }
 

@@ -1,23 +1,43 @@
-// What the report and the trimmed list have to say, byte for byte, in SPEC.md's terms. Only claims
-// use this, and it calls none of the code that it judges.
+// What the two reports and the trimmed list have to say, byte for byte, in SPEC.md's terms. Only
+// claims use this, and it calls none of the code that it judges.
 part proofs/output_rules
 
+import ./estimates { bounds_ignore_order, k_of, lower_of, upper_of }
+import ./levels { Side, Standard, factor_of, level_of, relative_of }
 import ./sales { Sale }
 import ./study { Area, Study, is_trimmed, members, trimmed_among, used_among, valuations_at }
 import ./summary { Valuation, cod_of, figures_ignore_order, median_of, prd_of }
 
+// What a line has after its median. `overall` is the median of `*`, or none on that line itself.
+pub spec type Columns = measures(cod_limit: Int) | levels(Standard, overall: Int?)
+
 // The whole report. It takes only their names from the neighborhoods.
 pub spec fn report_text(studied: Study, minimum: Int, cod_limit: Int) -> [u8] {
   "neighborhood,sales,trimmed,used,median,cod,prd,uniformity,equity\n".bytes
-    + neighborhood_lines(studied.neighborhoods, studied, minimum, cod_limit)
-    + line_about("*", range_list(0, studied.sales.size), studied, minimum, cod_limit)
+    + neighborhood_lines(studied.neighborhoods, studied, minimum, :measures(cod_limit))
+    + line_about("*", range_list(0, studied.sales.size), studied, minimum, :measures(cod_limit))
+}
+
+pub spec fn level_report_text(studied: Study, minimum: Int, standard: Standard) -> [u8] {
+  "neighborhood,sales,trimmed,used,median,lower,upper,level,relative,factor\n".bytes
+    + neighborhood_lines(
+      studied.neighborhoods,
+      studied,
+      minimum,
+      :levels(standard, overall_median(studied)),
+    )
+    + line_about("*", range_list(0, studied.sales.size), studied, minimum, :levels(standard, none))
+}
+
+pub spec fn overall_median(studied: Study) -> Int {
+  median_of(used_among(studied.sales, studied.t, range_list(0, studied.sales.size)))
 }
 
 pub spec fn neighborhood_lines(
   areas: [Area],
   studied: Study,
   minimum: Int,
-  cod_limit: Int,
+  columns: Columns,
 ) -> [u8] {
   areas.flat_map(
     area => line_about(
@@ -25,18 +45,18 @@ pub spec fn neighborhood_lines(
       members(studied.sales, area.name.bytes),
       studied,
       minimum,
-      cod_limit,
+      columns,
     )
   )
 }
 
-// The report's line about the sales at some positions.
+// A line about the sales at some positions. Up to its median, it's the same in both reports (P8).
 pub spec fn line_about(
   name: [u8],
   positions: [Int],
   studied: Study,
   minimum: Int,
-  cod_limit: Int,
+  columns: Columns,
 ) -> [u8] {
   opaque
   if not every at in positions { 0 <= at < studied.sales.size } { return [] }
@@ -45,7 +65,7 @@ pub spec fn line_about(
   used = used_among(studied.sales, studied.t, positions)
   name
     + count_columns(positions.size, trimmed.size, used.size)
-    + figure_columns(used, minimum, cod_limit)
+    + figure_columns(used, minimum, columns)
     + "\n"
 }
 
@@ -59,10 +79,19 @@ pub spec fn count_columns(sales: Int, trimmed: Int, used: Int) -> [u8] {
     + ","
 }
 
-// R9 to R12, as the five columns after the counts.
-pub spec fn figure_columns(used: [Valuation], minimum: Int, cod_limit: Int) -> [u8] {
+// The columns after the counts.
+pub spec fn figure_columns(used: [Valuation], minimum: Int, columns: Columns) -> [u8] {
   opaque
-  if used.size < minimum { return "-,-,-,suppressed,suppressed".bytes }
+  figure_if(used.size >= minimum, median_of(used)) + "," + match columns {
+    :measures(cod_limit) => measure_columns(used, minimum, cod_limit)
+    :levels(standard, overall) =>
+      level_columns(used, minimum, standard, relative_column(used, minimum, standard, overall))
+  }
+}
+
+// R9 to R12, as the four columns after the median.
+pub spec fn measure_columns(used: [Valuation], minimum: Int, cod_limit: Int) -> [u8] {
+  if used.size < minimum { return "-,-,suppressed,suppressed".bytes }
 
   (cod, prd) = (cod_of(used), prd_of(used))
   uniformity_word = if cod < 500 {
@@ -81,15 +110,59 @@ pub spec fn figure_columns(used: [Valuation], minimum: Int, cod_limit: Int) -> [
     "neutral"
   }
 
-  decimal_text(median_of(used), 4)
+  decimal_text(cod, 2) + "," + decimal_text(prd, 3) + "," + uniformity_word + "," + equity_word
+}
+
+// R13 to R17, as the five columns after the median.
+pub spec fn level_columns(
+  used: [Valuation],
+  minimum: Int,
+  standard: Standard,
+  relative: [u8],
+) -> [u8] {
+  if used.size < minimum { return "-,-,suppressed,".bytes + relative + ",-" }
+
+  has_interval = k_of(used.size, standard.confidence) > 0
+  level = level_of(used, standard)
+  figure_if(has_interval, lower_of(used, standard.confidence))
     + ","
-    + decimal_text(cod, 2)
+    + figure_if(has_interval, upper_of(used, standard.confidence))
     + ","
-    + decimal_text(prd, 3)
+    + level_word(level)
     + ","
-    + uniformity_word
+    + relative
     + ","
-    + equity_word
+    + figure_if(level is :under | :over, factor_of(used, standard.level))
+}
+
+pub spec fn figure_if(is_printed: Bool, ten_thousandths: Int) -> [u8] {
+  opaque
+  if is_printed { decimal_text(ten_thousandths, 4) } else { "-".bytes }
+}
+
+pub spec fn level_word(level: Side) -> [u8] {
+  match level {
+    :under => "low".bytes
+    :over => "high".bytes
+    :within => "within".bytes
+    :unsure => "unsure".bytes
+  }
+}
+
+pub spec fn relative_column(
+  used: [Valuation],
+  minimum: Int,
+  standard: Standard,
+  overall: Int?,
+) -> [u8] {
+  median = overall else return "-".bytes
+  if used.size < minimum { return "suppressed".bytes }
+  match relative_of(used, standard.confidence, median) {
+    :under => "below".bytes
+    :over => "above".bytes
+    :within => "within".bytes
+    :unsure => "unsure".bytes
+  }
 }
 
 // P6
@@ -97,25 +170,18 @@ pub proof fn order_is_ignored(a: Study, b: Study, minimum: Int, cod_limit: Int) 
   require a.t == 0, b.t == 0, is_permutation(a.sales, b.sales)
   claim report_text(a, minimum, cod_limit) == report_text(b, minimum, cod_limit)
 
-  same_names(a, b)
-  prove every area in a.neighborhoods {
-    line_about(area.name.bytes, members(a.sales, area.name.bytes), a, minimum, cod_limit)
-      == line_about(area.name.bytes, members(b.sales, area.name.bytes), b, minimum, cod_limit)
-  } by {
-    same_neighborhood_line(a, b, area.name.bytes, minimum, cod_limit)
-  }
+  same_neighborhood_lines(a, b, minimum, :measures(cod_limit))
+  same_jurisdiction_line(a, b, minimum, :measures(cod_limit))
+}
 
-  prove neighborhood_lines(a.neighborhoods, a, minimum, cod_limit)
-      == neighborhood_lines(b.neighborhoods, b, minimum, cod_limit) by {
-    flat_map_same(
-      a.neighborhoods,
-      area => line_about(area.name.bytes, members(a.sales, area.name.bytes), a, minimum, cod_limit),
-      b.neighborhoods,
-      area => line_about(area.name.bytes, members(b.sales, area.name.bytes), b, minimum, cod_limit),
-    )
-  }
+// P6, for the level report.
+pub proof fn levels_ignore_order(a: Study, b: Study, minimum: Int, standard: Standard) {
+  require a.t == 0, b.t == 0, is_permutation(a.sales, b.sales)
+  claim level_report_text(a, minimum, standard) == level_report_text(b, minimum, standard)
 
-  same_jurisdiction_line(a, b, minimum, cod_limit)
+  same_overall_median(a, b)
+  same_neighborhood_lines(a, b, minimum, :levels(standard, overall_median(a)))
+  same_jurisdiction_line(a, b, minimum, :levels(standard, none))
 }
 
 // The whole trimmed list.

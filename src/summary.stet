@@ -33,6 +33,7 @@ pub spec fn prd_of(used: [Valuation]) -> Int {
 
 pub proof fn figures_ignore_order(a: [Valuation], b: [Valuation]) {
   require is_permutation(a, b)
+  claim m2_among(a) == m2_among(b)
   claim median_of(a) == median_of(b), cod_of(a) == cod_of(b), prd_of(a) == prd_of(b)
 
   prove m2_among(a) == m2_among(b)

@@ -1,6 +1,44 @@
 // Why, with no trimming, two orders of the same sales give the same report (P6).
 part of output_rules
 
+proof fn same_neighborhood_lines(a: Study, b: Study, minimum: Int, columns: Columns) {
+  require a.t == 0, b.t == 0, is_permutation(a.sales, b.sales)
+  claim neighborhood_lines(a.neighborhoods, a, minimum, columns)
+    == neighborhood_lines(b.neighborhoods, b, minimum, columns)
+
+  same_names(a, b)
+  prove every area in a.neighborhoods {
+    line_about(area.name.bytes, members(a.sales, area.name.bytes), a, minimum, columns)
+      == line_about(area.name.bytes, members(b.sales, area.name.bytes), b, minimum, columns)
+  } by {
+    same_neighborhood_line(a, b, area.name.bytes, minimum, columns)
+  }
+
+  prove neighborhood_lines(a.neighborhoods, a, minimum, columns)
+      == neighborhood_lines(b.neighborhoods, b, minimum, columns) by {
+    flat_map_same(
+      a.neighborhoods,
+      area => line_about(area.name.bytes, members(a.sales, area.name.bytes), a, minimum, columns),
+      b.neighborhoods,
+      area => line_about(area.name.bytes, members(b.sales, area.name.bytes), b, minimum, columns),
+    )
+  }
+}
+
+proof fn same_overall_median(a: Study, b: Study) {
+  require a.t == 0, b.t == 0, is_permutation(a.sales, b.sales)
+  claim overall_median(a) == overall_median(b)
+
+  all_are_used(a.sales, range_list(0, a.sales.size))
+  all_are_used(b.sales, range_list(0, b.sales.size))
+  prove valuations_at(a.sales, range_list(0, a.sales.size)) == a.sales.map(sale => sale.valuation)
+  prove valuations_at(b.sales, range_list(0, b.sales.size)) == b.sales.map(sale => sale.valuation)
+  figures_ignore_order(
+    used_among(a.sales, 0, range_list(0, a.sales.size)),
+    used_among(b.sales, 0, range_list(0, b.sales.size)),
+  )
+}
+
 proof fn same_names(a: Study, b: Study) {
   require is_permutation(a.sales, b.sales)
   claim a.neighborhoods.size == b.neighborhoods.size
@@ -22,14 +60,14 @@ proof fn names_are_among(a: Study, b: Study) {
   prove every area in a.neighborhoods { b.neighborhoods.map(other => other.name).has(area.name) }
 }
 
-proof fn same_neighborhood_line(a: Study, b: Study, name: [u8], minimum: Int, cod_limit: Int) {
+proof fn same_neighborhood_line(a: Study, b: Study, name: [u8], minimum: Int, columns: Columns) {
   require a.t == 0, b.t == 0, is_permutation(a.sales, b.sales)
-  claim line_about(name, members(a.sales, name), a, minimum, cod_limit)
-    == line_about(name, members(b.sales, name), b, minimum, cod_limit)
+  claim line_about(name, members(a.sales, name), a, minimum, columns)
+    == line_about(name, members(b.sales, name), b, minimum, columns)
 
   valuations_of_members(a.sales, name)
   valuations_of_members(b.sales, name)
-  same_line(name, a, members(a.sales, name), b, members(b.sales, name), minimum, cod_limit)
+  same_line(name, a, members(a.sales, name), b, members(b.sales, name), minimum, columns)
 }
 
 proof fn valuations_of_members(sales: [Sale], name: [u8]) {
@@ -44,15 +82,15 @@ proof fn valuations_of_members(sales: [Sale], name: [u8]) {
   }
 }
 
-proof fn same_jurisdiction_line(a: Study, b: Study, minimum: Int, cod_limit: Int) {
+proof fn same_jurisdiction_line(a: Study, b: Study, minimum: Int, columns: Columns) {
   require a.t == 0, b.t == 0, is_permutation(a.sales, b.sales)
-  claim line_about("*", range_list(0, a.sales.size), a, minimum, cod_limit)
-    == line_about("*", range_list(0, b.sales.size), b, minimum, cod_limit)
+  claim line_about("*", range_list(0, a.sales.size), a, minimum, columns)
+    == line_about("*", range_list(0, b.sales.size), b, minimum, columns)
 
   prove valuations_at(a.sales, range_list(0, a.sales.size)) == a.sales.map(sale => sale.valuation)
   prove valuations_at(b.sales, range_list(0, b.sales.size)) == b.sales.map(sale => sale.valuation)
 
-  same_line("*", a, range_list(0, a.sales.size), b, range_list(0, b.sales.size), minimum, cod_limit)
+  same_line("*", a, range_list(0, a.sales.size), b, range_list(0, b.sales.size), minimum, columns)
 }
 
 proof fn same_line(
@@ -62,23 +100,41 @@ proof fn same_line(
   b: Study,
   in_b: [Int],
   minimum: Int,
-  cod_limit: Int,
+  columns: Columns,
 ) {
   require a.t == 0, b.t == 0
   require every at in in_a { 0 <= at < a.sales.size }, every at in in_b { 0 <= at < b.sales.size }
   require is_permutation(valuations_at(a.sales, in_a), valuations_at(b.sales, in_b))
-  claim line_about(name, in_a, a, minimum, cod_limit)
-    == line_about(name, in_b, b, minimum, cod_limit)
+  claim line_about(name, in_a, a, minimum, columns) == line_about(name, in_b, b, minimum, columns)
 
   all_are_used(a.sales, in_a)
   all_are_used(b.sales, in_b)
-  figures_ignore_order(valuations_at(a.sales, in_a), valuations_at(b.sales, in_b))
-  prove figure_columns(valuations_at(a.sales, in_a), minimum, cod_limit)
-    == figure_columns(valuations_at(b.sales, in_b), minimum, cod_limit)
+  columns_ignore_order(valuations_at(a.sales, in_a), valuations_at(b.sales, in_b), minimum, columns)
 }
 
 proof fn all_are_used(sales: [Sale], positions: [Int]) {
   require every at in positions { 0 <= at < sales.size }
   claim trimmed_among(sales, 0, positions).size == 0
   claim used_among(sales, 0, positions) == valuations_at(sales, positions)
+}
+
+pub proof fn columns_ignore_order(a: [Valuation], b: [Valuation], minimum: Int, columns: Columns) {
+  require is_permutation(a, b)
+  claim figure_columns(a, minimum, columns) == figure_columns(b, minimum, columns)
+
+  figures_ignore_order(a, b)
+  match columns {
+    :measures(cod_limit) => {
+      prove measure_columns(a, minimum, cod_limit) == measure_columns(b, minimum, cod_limit)
+    }
+    :levels(standard, overall) => {
+      bounds_ignore_order(a, b, standard.confidence)
+      prove level_of(a, standard) == level_of(b, standard)
+      prove factor_of(a, standard.level) == factor_of(b, standard.level)
+      prove relative_column(a, minimum, standard, overall)
+        == relative_column(b, minimum, standard, overall)
+      prove level_columns(a, minimum, standard, relative_column(a, minimum, standard, overall))
+        == level_columns(b, minimum, standard, relative_column(b, minimum, standard, overall))
+    }
+  }
 }
