@@ -105,6 +105,7 @@ fn bound_rank(count: Int, confidence: Confidence) -> Int? {
 
   needed = i128(confidence.z * confidence.z) * count
   for rank in reverse 1..count / 2 + 1 {
+    // Every larger rank was too narrow, so the first that passes is the largest.
     invariant k_of(count, confidence) < rank
 
     span = i128(count + 1 - 2 * rank)

@@ -37,12 +37,6 @@ pub proof fn figures_ignore_order(a: [Valuation], b: [Valuation]) {
   claim median_of(a) == median_of(b), cod_of(a) == cod_of(b), prd_of(a) == prd_of(b)
 
   prove m2_among(a) == m2_among(b)
-
-  m2 = m2_among(a)
-  prove a.sum(sale => gap(sale.ratio, m2)) == b.sum(sale => gap(sale.ratio, m2))
-  prove a.sum(sale => sale.ratio) == b.sum(sale => sale.ratio)
-  prove a.sum(sale => sale.adjusted) == b.sum(sale => sale.adjusted)
-  prove a.sum(sale => sale.assessed) == b.sum(sale => sale.assessed)
 }
 
 // R9 and R10. Returns none if the figures are suppressed.

@@ -51,8 +51,6 @@ proof fn relative_word_is_column(
   require is_estimated(own, used, minimum, standard)
   require if own is not none { overall is some(printed) and printed == median }
   claim relative_word(own, overall).bytes == relative_column(used, minimum, standard, median)
-
-  if own is some(found) { follows_the_rules(found, used, standard) }
 }
 
 proof fn level_line_is_area_line(

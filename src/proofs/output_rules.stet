@@ -123,18 +123,5 @@ pub proof fn columns_ignore_order(a: [Valuation], b: [Valuation], minimum: Int, 
   claim figure_columns(a, minimum, columns) == figure_columns(b, minimum, columns)
 
   figures_ignore_order(a, b)
-  match columns {
-    :measures(cod_limit) => {
-      prove measure_columns(a, minimum, cod_limit) == measure_columns(b, minimum, cod_limit)
-    }
-    :levels(standard, overall) => {
-      bounds_ignore_order(a, b, standard.confidence)
-      prove level_of(a, standard) == level_of(b, standard)
-      prove factor_of(a, standard.level) == factor_of(b, standard.level)
-      prove relative_column(a, minimum, standard, overall)
-        == relative_column(b, minimum, standard, overall)
-      prove level_columns(a, minimum, standard, relative_column(a, minimum, standard, overall))
-        == level_columns(b, minimum, standard, relative_column(b, minimum, standard, overall))
-    }
-  }
+  if columns is :levels(standard, _) { bounds_ignore_order(a, b, standard.confidence) }
 }
