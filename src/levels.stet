@@ -122,7 +122,7 @@ pub proof fn relative_is_sure(used: [Valuation], confidence: Confidence, overall
   if k_of(used.size, confidence) > 0 { interval_holds_median(used, confidence) }
 }
 
-// P10. A factor never takes the assessments farther the wrong way, or leaves them as they are.
+// P10. Even after rounding, a factor raises low assessments and lowers high ones.
 pub proof fn factor_corrects(used: [Valuation], standard: Standard) {
   require used.size <= Size.max_items()
   claim if level_of(used, standard) is :under { factor_of(used, standard.level) > 10_000 }
