@@ -1,7 +1,7 @@
 # Notes
 
 ## Open questions
-- **Should a factor ever print as 0.0000?** By R16 it does when a line's median is over 20,000 times the legal level, as when its sales are all for a nominal price of 1. Multiplying by it would wipe out the assessments. The program follows R16, since P10 wants a factor on every high line.
+None.
 
 ## Rules that must always hold
 1. Only outliers are trimmed, the farthest first, and a neighborhood never loses more than a fifth of its sales (P1).
