@@ -7,7 +7,7 @@ import ./fields { parse_date, parse_integer }
 import ./estimates { Confidence }
 import ./levels { LegalLevel, Standard, Tolerance }
 import ./ratios { Rate, StudyDate }
-import ./trimming { DoubledFactor }
+import ./trimming { DoubledFactor, Trim }
 import ./verdicts { CodLimit }
 
 pub type Minimum = Int where 1 <= it <= 1_000_000
@@ -17,7 +17,7 @@ pub type Output = report | trimmed_list | level_report(Standard)
 pub data Options {
   date: StudyDate,
   rate: Rate,
-  trim: DoubledFactor,
+  trim: Trim,
   minimum: Minimum,
   cod_limit: CodLimit,
   output: Output,
@@ -60,7 +60,7 @@ pub fn UsageError.message(self) -> Text {
 
 // Fails with the leftmost mistake.
 pub fn parse(arguments: [Setting]) -> Options {
-  var date: StudyDate? = none, rate: Rate = 0, trim: DoubledFactor = 3
+  var date: StudyDate? = none, rate: Rate = 0, trim = Trim { t: 3 }
   var minimum: Minimum = 5, cod_limit: CodLimit = 15
   var level: LegalLevel? = none, tolerance: Tolerance = 10, confidence: Confidence = :ninety_five
   var file: Path? = none, has_operand = false
@@ -87,7 +87,7 @@ pub fn parse(arguments: [Setting]) -> Options {
     match option {
       :date => date = parse_date(value) else fail bad_value
       :rate => rate = parse_rate(value) else fail bad_value
-      :trim => trim = parse_trim(value) else fail bad_value
+      :trim => trim.t = parse_trim(value) else fail bad_value
       :min => minimum = parse_minimum(value) else fail bad_value
       :cod => cod_limit = parse_cod_limit(value) else fail bad_value
       :level => level = parse_level(value) else fail bad_value

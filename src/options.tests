@@ -5,21 +5,21 @@ fn parse_line(line: Str) -> Options { parse(line.words().map(word => system.any_
 test "only the date is required" {
   options = parse_line("--date 2024-01-01")
   expect "{options.date}" == "2024-01-01"
-  expect (options.rate, options.trim, options.minimum, options.cod_limit) == (0, 3, 5, 15)
+  expect (options.rate, options.trim.t, options.minimum, options.cod_limit) == (0, 3, 5, 15)
   expect options.output is :report and options.file is none
 }
 
 test "arguments come in any order" {
   options =
     parse_line("--cod 100 --trimmed in.csv --rate -500 --min 1000000 --trim 3 --date 2024-01-01")
-  expect (options.rate, options.trim, options.minimum, options.cod_limit)
+  expect (options.rate, options.trim.t, options.minimum, options.cod_limit)
     == (-500, 6, 1_000_000, 100)
   expect options.output is :trimmed_list and options.file is not none
 }
 
 test "the other end of each range is allowed, and a dash is standard input" {
   options = parse_line("- --date 2024-01-01 --rate 500 --trim none --min 1 --cod 5")
-  expect (options.rate, options.trim, options.minimum, options.cod_limit) == (500, 0, 1, 5)
+  expect (options.rate, options.trim.t, options.minimum, options.cod_limit) == (500, 0, 1, 5)
   expect options.file is none
 }
 
@@ -173,7 +173,7 @@ fn parsed(words: [Text]) -> Text {
     :level_report(standard) => "{standard.level} {standard.tolerance} {standard.confidence.z}"
   }
 
-  "{chosen.date} {chosen.rate} {chosen.trim} {limits} {output} {reads_file}"
+  "{chosen.date} {chosen.rate} {chosen.trim.t} {limits} {output} {reads_file}"
 }
 
 test "any four of these pieces, in any order, are read as a plain model reads them" {

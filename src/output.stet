@@ -73,7 +73,7 @@ pub fn level_report(studied: Study, minimum: Minimum, standard: Standard) -> Tex
   pooled = estimate(whole.used, minimum, standard.confidence)
   overall = pooled?.median()
   spec all = range_list(0, studied.sales.size)
-  proof figures_ignore_order(whole.used, used_among(studied.sales, studied.t, all))
+  proof figures_ignore_order(whole.used, used_among(studied.sales, studied.trim, all))
   prove if overall is some(median) { median == overall_median(studied) }
   prove every area in studied.neighborhoods { area.used.size <= whole.used.size }
 

@@ -7,6 +7,7 @@ import ./levels { Side, Standard, factor_of, level_of, relative_of }
 import ./sales { Sale }
 import ./study { Area, Study, is_trimmed, members, trimmed_among, used_among, valuations_at }
 import ./summary { Valuation, cod_of, figures_ignore_order, median_of, prd_of }
+import ./trimming { Trim }
 
 // What a line has after its median. `overall` is the median of `*`, or none on that line itself.
 pub spec type Columns = measures(cod_limit: Int) | levels(Standard, overall: Int?)
@@ -30,7 +31,7 @@ pub spec fn level_report_text(studied: Study, minimum: Int, standard: Standard) 
 }
 
 pub spec fn overall_median(studied: Study) -> Int {
-  median_of(used_among(studied.sales, studied.t, range_list(0, studied.sales.size)))
+  median_of(used_among(studied.sales, studied.trim, range_list(0, studied.sales.size)))
 }
 
 pub spec fn neighborhood_lines(
@@ -61,8 +62,8 @@ pub spec fn line_about(
   opaque
   if not every at in positions { 0 <= at < studied.sales.size } { return [] }
 
-  trimmed = trimmed_among(studied.sales, studied.t, positions)
-  used = used_among(studied.sales, studied.t, positions)
+  trimmed = trimmed_among(studied.sales, studied.trim, positions)
+  used = used_among(studied.sales, studied.trim, positions)
   name
     + count_columns(positions.size, trimmed.size, used.size)
     + figure_columns(used, minimum, columns)
@@ -167,7 +168,7 @@ pub spec fn relative_column(
 
 // P6
 pub proof fn order_is_ignored(a: Study, b: Study, minimum: Int, cod_limit: Int) {
-  require a.t == 0, b.t == 0, is_permutation(a.sales, b.sales)
+  require a.trim.t == 0, b.trim.t == 0, is_permutation(a.sales, b.sales)
   claim report_text(a, minimum, cod_limit) == report_text(b, minimum, cod_limit)
 
   same_neighborhood_lines(a, b, minimum, :measures(cod_limit))
@@ -176,7 +177,7 @@ pub proof fn order_is_ignored(a: Study, b: Study, minimum: Int, cod_limit: Int) 
 
 // P6, for the level report.
 pub proof fn levels_ignore_order(a: Study, b: Study, minimum: Int, standard: Standard) {
-  require a.t == 0, b.t == 0, is_permutation(a.sales, b.sales)
+  require a.trim.t == 0, b.trim.t == 0, is_permutation(a.sales, b.sales)
   claim level_report_text(a, minimum, standard) == level_report_text(b, minimum, standard)
 
   same_overall_median(a, b)
@@ -186,7 +187,7 @@ pub proof fn levels_ignore_order(a: Study, b: Study, minimum: Int, standard: Sta
 
 // The whole trimmed list.
 pub spec fn trimmed_list_text(studied: Study) -> [u8] {
-  trimmed = trimmed_among(studied.sales, studied.t, range_list(0, studied.sales.size))
+  trimmed = trimmed_among(studied.sales, studied.trim, range_list(0, studied.sales.size))
   "id,neighborhood,adjusted,ratio\n".bytes + trimmed.flat_map(at => listed_line(studied.sales, at))
 }
 

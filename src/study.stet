@@ -5,7 +5,7 @@ part proofs/study
 
 import ./sales { Sale }
 import ./summary { Valuation }
-import ./trimming { DoubledFactor, is_picked, trimmed_positions }
+import ./trimming { Trim, is_picked, trimmed_positions }
 
 // A neighborhood, or the whole jurisdiction. `trimmed` holds positions in the list of all sales.
 pub data Area { name: Text, sale_count: Int, trimmed: List<Int>, used: List<Valuation> }
@@ -14,10 +14,10 @@ pub data Area { name: Text, sale_count: Int, trimmed: List<Int>, used: List<Valu
 // sales.
 pub type Study {
   pub readonly sales: [Sale],
-  pub readonly t: DoubledFactor,
+  pub readonly trim: Trim,
   pub readonly neighborhoods: List<Area>,
 }
-  claim are_neighborhoods(@neighborhoods, @sales, @t)
+  claim are_neighborhoods(@neighborhoods, @sales, @trim)
 
   // P5
   claim every area in @neighborhoods { area.sale_count == area.trimmed.size + area.used.size }
@@ -39,37 +39,37 @@ pub spec fn valuations_at(sales: [Sale], positions: [Int]) -> [Valuation] {
 }
 
 // R5. Whether the trimming picks a sale, when it's given the ratios of that sale's neighborhood.
-pub spec fn is_trimmed(sales: [Sale], t: Int, at: Int) -> Bool {
+pub spec fn is_trimmed(sales: [Sale], trim: Trim, at: Int) -> Bool {
   opaque
   sale = sales.get(at) else return false
   neighbors = members(sales, sale.neighborhood.bytes)
   ratios = valuations_at(sales, neighbors).map(valuation => valuation.ratio)
-  is_picked(ratios, t, neighbors.find(at) else -1)
+  is_picked(ratios, trim, neighbors.find(at) else -1)
 }
 
 // The positions of those of some sales that are trimmed.
-pub spec fn trimmed_among(sales: [Sale], t: Int, positions: [Int]) -> [Int] {
-  positions.filter(at => is_trimmed(sales, t, at))
+pub spec fn trimmed_among(sales: [Sale], trim: Trim, positions: [Int]) -> [Int] {
+  positions.filter(at => is_trimmed(sales, trim, at))
 }
 
 // R8. The valuations of the others.
-pub spec fn used_among(sales: [Sale], t: Int, positions: [Int]) -> [Valuation] {
+pub spec fn used_among(sales: [Sale], trim: Trim, positions: [Int]) -> [Valuation] {
   require every at in positions { 0 <= at < sales.size }
 
-  valuations_at(sales, positions.filter(at => not is_trimmed(sales, t, at)))
+  valuations_at(sales, positions.filter(at => not is_trimmed(sales, trim, at)))
 }
 
 // Whether an area holds exactly the sales that have its name, each as trimmed or as used.
-pub spec fn is_neighborhood(area: Area, sales: [Sale], t: Int) -> Bool {
+pub spec fn is_neighborhood(area: Area, sales: [Sale], trim: Trim) -> Bool {
   own = members(sales, area.name.bytes)
   area.sale_count == own.size
-    and area.trimmed == trimmed_among(sales, t, own)
-    and area.used == used_among(sales, t, own)
+    and area.trimmed == trimmed_among(sales, trim, own)
+    and area.used == used_among(sales, trim, own)
 }
 
 // Whether each neighborhood that has a sale is there once, in ascending byte order.
-pub spec fn are_neighborhoods(areas: [Area], sales: [Sale], t: Int) -> Bool {
-  (every area in areas { is_neighborhood(area, sales, t) and area.sale_count > 0 })
+pub spec fn are_neighborhoods(areas: [Area], sales: [Sale], trim: Trim) -> Bool {
+  (every area in areas { is_neighborhood(area, sales, trim) and area.sale_count > 0 })
     and (every sale in sales {
       any area in areas { area.name == sale.neighborhood }
     })
@@ -79,20 +79,20 @@ pub spec fn are_neighborhoods(areas: [Area], sales: [Sale], t: Int) -> Bool {
 }
 
 // R8. Whether an area holds every sale once, as trimmed or as used, in any order.
-pub spec fn is_jurisdiction(area: Area, sales: [Sale], t: Int) -> Bool {
+pub spec fn is_jurisdiction(area: Area, sales: [Sale], trim: Trim) -> Bool {
   all = range_list(0, sales.size)
   area.sale_count == sales.size
-    and is_permutation(area.trimmed, trimmed_among(sales, t, all))
-    and is_permutation(area.used, used_among(sales, t, all))
+    and is_permutation(area.trimmed, trimmed_among(sales, trim, all))
+    and is_permutation(area.used, used_among(sales, trim, all))
 }
 
-pub fn Study.new(sales: [Sale], t: DoubledFactor) -> Study {
-  claim result.sales == sales and result.t == t
+pub fn Study.new(sales: [Sale], trim: Trim) -> Study {
+  claim result.sales == sales and result.trim == trim
 
   groups = group_positions(sales)
-  var areas = groups.map((name, positions) => trim_neighborhood(name, positions, sales, t))
+  var areas = groups.map((name, positions) => trim_neighborhood(name, positions, sales, trim))
   prove every index, entry in groups.entry_list() {
-    areas[index].name == entry.key and is_neighborhood(areas[index], sales, t)
+    areas[index].name == entry.key and is_neighborhood(areas[index], sales, trim)
   }
 
   prove areas.all_distinct(area => area.name)
@@ -101,7 +101,7 @@ pub fn Study.new(sales: [Sale], t: DoubledFactor) -> Study {
   }
 
   areas.sort_by(area => area.name[..])
-  Study { sales, t, neighborhoods: areas }
+  Study { sales, trim, neighborhoods: areas }
 }
 
 fn group_positions(sales: [Sale]) -> Map<Str, List<Int>> {
@@ -125,23 +125,23 @@ fn group_positions(sales: [Sale]) -> Map<Str, List<Int>> {
   groups
 }
 
-fn trim_neighborhood(name: Str, positions: [Int], sales: [Sale], t: DoubledFactor) -> Area {
+fn trim_neighborhood(name: Str, positions: [Int], sales: [Sale], trim: Trim) -> Area {
   proved require positions == members(sales, name.bytes)
-  claim result.name == name and is_neighborhood(result, sales, t)
+  claim result.name == name and is_neighborhood(result, sales, trim)
   claim result.sale_count == result.trimmed.size + result.used.size
   claim 5 * result.trimmed.size <= result.sale_count
 
   valuations = positions.map(at => sales[at].valuation)
-  picked = trimmed_positions(valuations.map(valuation => valuation.ratio), t)
+  picked = trimmed_positions(valuations.map(valuation => valuation.ratio), trim)
   outliers = Set.of(picked)
   prove every index, at in positions { positions.find(at) == index }
-  prove every index, at in positions { outliers.has(index) == is_trimmed(sales, t, at) }
+  prove every index, at in positions { outliers.has(index) == is_trimmed(sales, trim, at) }
 
   var area = Area { name, sale_count: positions.size, trimmed: [], used: [] }
   for index, at in positions {
     invariant area.trimmed.size == range_list(0, index).count(done => picked.has(done))
-    invariant area.trimmed == trimmed_among(sales, t, positions[..index])
-    invariant area.used == used_among(sales, t, positions[..index])
+    invariant area.trimmed == trimmed_among(sales, trim, positions[..index])
+    invariant area.used == used_among(sales, trim, positions[..index])
 
     if outliers.has(index) { area.trimmed.push(at) } else { area.used.push(valuations[index]) }
   }
@@ -154,7 +154,7 @@ fn trim_neighborhood(name: Str, positions: [Int], sales: [Sale], t: DoubledFacto
 
 // R8. Suppressed neighborhoods count too, and nothing is trimmed again.
 pub fn Study.jurisdiction(self) -> Area {
-  claim result.name == "*" and is_jurisdiction(result, @sales, @t)
+  claim result.name == "*" and is_jurisdiction(result, @sales, @trim)
 
   // P5
   claim result.sale_count == result.trimmed.size + result.used.size
@@ -162,7 +162,7 @@ pub fn Study.jurisdiction(self) -> Area {
   claim result.trimmed.size == @neighborhoods.sum(area => area.trimmed.size)
   claim result.used.size == @neighborhoods.sum(area => area.used.size)
 
-  proof pool_is_whole(@neighborhoods, @sales, @t)
+  proof pool_is_whole(@neighborhoods, @sales, @trim)
 
   // The prover can do without this step, but only by a long search.
   proof counts_add_up(@neighborhoods)
@@ -175,11 +175,11 @@ pub fn Study.jurisdiction(self) -> Area {
 }
 
 pub fn Study.trimmed_in_input_order(self) -> List<Int> {
-  claim result == trimmed_among(@sales, @t, range_list(0, @sales.size))
+  claim result == trimmed_among(@sales, @trim, range_list(0, @sales.size))
 
-  proof pool_is_whole(@neighborhoods, @sales, @t)
+  proof pool_is_whole(@neighborhoods, @sales, @trim)
   positions = @neighborhoods.flat_map(area => area.trimmed)
-  spec expected = trimmed_among(@sales, @t, range_list(0, @sales.size))
+  spec expected = trimmed_among(@sales, @trim, range_list(0, @sales.size))
   prove every i in 1..expected.size { expected[i - 1] < expected[i] }
   positions.sorted()
 }

@@ -1,4 +1,4 @@
-// Which of a neighborhood's sales are trimmed as outliers (R5 to R7).
+// Which of a neighborhood's sales are trimmed as outliers (R5 to R7, and R18).
 must not panic
 
 import ./median { DoubledMedian, doubled_distance, doubled_median, gap, m2_of }
@@ -6,6 +6,14 @@ import ./ratios { Ratio }
 
 // R6's t, which is twice the fence factor, or 0 for no trimming.
 pub type DoubledFactor = Int where it == 0 or it == 3 or it == 6
+
+pub type LimitPercent = Int where 0 <= it <= 1000
+
+// The lowest and the highest ratio that the user believes.
+pub data Limits { low: LimitPercent, high: LimitPercent } where low < high
+
+// What makes a ratio an outlier. If t is 0, nothing is trimmed, whatever the limits are.
+pub data Trim { t: DoubledFactor, limits: Limits? = none }
 
 // R6's qj. The spec's xk is `ascending[k - 1]`.
 pub spec fn q(ascending: [Int], j: Int) -> Int {
@@ -15,8 +23,17 @@ pub spec fn q(ascending: [Int], j: Int) -> Int {
 }
 
 // R6
-pub spec fn is_outlier(r: Int, q1: Int, q3: Int, t: Int) -> Bool {
+pub spec fn is_beyond_fences(r: Int, q1: Int, q3: Int, t: Int) -> Bool {
   8 * r < 2 * q1 - t * (q3 - q1) or 8 * r > 2 * q3 + t * (q3 - q1)
+}
+
+// R18
+pub spec fn is_beyond_limits(r: Int, limits: Limits?) -> Bool {
+  limits is some(given) and (r < 10_000 * given.low or r > 10_000 * given.high)
+}
+
+pub spec fn is_outlier(r: Int, q1: Int, q3: Int, trim: Trim) -> Bool {
+  is_beyond_fences(r, q1, q3, trim.t) or is_beyond_limits(r, trim.limits)
 }
 
 // R7's order, on two positions: the farther from the median goes first, and in a tie the earlier.
@@ -27,23 +44,23 @@ pub spec fn precedes(ratios: [Int], m2: Int, a: Int, b: Int) -> Bool {
 }
 
 // R5 to R7 as one term, for claims in other modules: whether the ratio at a position is trimmed.
-pub spec fn is_picked(ratios: [Ratio], t: Int, at: Int) -> Bool {
+pub spec fn is_picked(ratios: [Ratio], trim: Trim, at: Int) -> Bool {
   n = ratios.size
   if n > Size.max_items() { return false }  // No list that a program holds is that long.
 
   q1 = q(ratios.sorted(), 1)
   q3 = q(ratios.sorted(), 3)
   m2 = m2_of(ratios.sorted())
-  t != 0
+  trim.t != 0
     and 0 <= at < n
-    and is_outlier(ratios[at], q1, q3, t)
+    and is_outlier(ratios[at], q1, q3, trim)
     and range_list(0, n)
-        .count(other => is_outlier(ratios[other], q1, q3, t) and precedes(ratios, m2, other, at))
+        .count(other => is_outlier(ratios[other], q1, q3, trim) and precedes(ratios, m2, other, at))
       < n / 5
 }
 
 // Takes a neighborhood's ratios in input order, and returns the positions of those to trim.
-pub fn trimmed_positions(ratios: [Ratio], t: DoubledFactor) -> List<Int> {
+pub fn trimmed_positions(ratios: [Ratio], trim: Trim) -> List<Int> {
   // P1
   spec n = ratios.size
   spec q1 = q(ratios.sorted(), 1)
@@ -52,38 +69,38 @@ pub fn trimmed_positions(ratios: [Ratio], t: DoubledFactor) -> List<Int> {
   claim result.size <= n / 5
   claim every at in result { 0 <= at < n }
   claim result.all_distinct(at => at)
-  claim if t == 0 or n / 5 == 0 { result.is_empty() }
-  claim if t != 0 and n / 5 >= 1 {
+  claim if trim.t == 0 or n / 5 == 0 { result.is_empty() }
+  claim if trim.t != 0 and n / 5 >= 1 {
     every at in 0..n {
       result.has(at)
-        == (is_outlier(ratios[at], q1, q3, t)
+        == (is_outlier(ratios[at], q1, q3, trim)
           and range_list(0, n).count(
-            other => is_outlier(ratios[other], q1, q3, t) and precedes(ratios, m2, other, at)
+            other => is_outlier(ratios[other], q1, q3, trim) and precedes(ratios, m2, other, at)
           ) < n / 5)
     }
   }
 
-  claim every at in 0..n { result.has(at) == is_picked(ratios, t, at) }
+  claim every at in 0..n { result.has(at) == is_picked(ratios, trim, at) }
 
   cap = ratios.size / 5
-  if t == 0 or cap == 0 { return [] }
+  if trim.t == 0 or cap == 0 { return [] }
 
   ascending = ratios.sorted()
   lower_quartile = quadrupled_quartile(ascending, 1)
   upper_quartile = quadrupled_quartile(ascending, 3)
-  outliers = outlier_positions(ratios, lower_quartile, upper_quartile, t)
+  outliers = outlier_positions(ratios, lower_quartile, upper_quartile, trim)
   var ranked = farthest_first(outliers, ratios, doubled_median(ascending))
 
   // As many outliers precede each one as its index in `ranked`, so the first `cap` are P1's.
   prove every index, at in ranked {
     range_list(0, n)
-        .count(other => is_outlier(ratios[other], q1, q3, t) and precedes(ratios, m2, other, at))
+        .count(other => is_outlier(ratios[other], q1, q3, trim) and precedes(ratios, m2, other, at))
       == index
   } by {
-    count_among_outliers(ratios, q1, q3, t, m2, at)
+    count_among_outliers(ratios, q1, q3, trim, m2, at)
   }
 
-  prove every at in 0..n { ranked.has(at) == is_outlier(ratios[at], q1, q3, t) }
+  prove every at in 0..n { ranked.has(at) == is_outlier(ratios[at], q1, q3, trim) }
 
   ranked.truncate(cap)
   ranked
@@ -99,20 +116,28 @@ fn quadrupled_quartile(ascending: [Ratio], quarter: Int) -> Int {
   4 * below + place % 4 * (above - below)
 }
 
-fn outlier_positions(ratios: [Ratio], q1: Int, q3: Int, t: DoubledFactor) -> List<Int> {
-  claim result == range_list(0, ratios.size).filter(at => is_outlier(ratios[at], q1, q3, t))
+fn outlier_positions(ratios: [Ratio], q1: Int, q3: Int, trim: Trim) -> List<Int> {
+  claim result == range_list(0, ratios.size).filter(at => is_outlier(ratios[at], q1, q3, trim))
 
   // The fences are in eighths of a millionth, which outgrows an Int.
-  reach = t * (i128(q3) - q1)
+  reach = trim.t * (i128(q3) - q1)
   lower_fence = 2 * i128(q1) - reach
   upper_fence = 2 * i128(q3) + reach
 
   var positions = List<Int>()
   for at, ratio in ratios {
-    if not lower_fence <= 8 * ratio <= upper_fence { positions.push(at) }
+    is_inside_fences = lower_fence <= 8 * ratio <= upper_fence
+    if not (is_inside_fences and is_believable(ratio, trim.limits)) { positions.push(at) }
   }
 
   positions
+}
+
+fn is_believable(ratio: Ratio, limits: Limits?) -> Bool {
+  claim result == not is_beyond_limits(ratio, limits)
+
+  given = limits else return true
+  10_000 * given.low <= ratio <= 10_000 * given.high
 }
 
 // Puts positions in R7's order.
@@ -139,11 +164,11 @@ proof fn count_of_prefix(items: [Int], size: Int, passes: fn(Int) -> Bool) {
   claim items.count(passes) == size
 }
 
-proof fn count_among_outliers(ratios: [Int], q1: Int, q3: Int, t: Int, m2: Int, at: Int) {
+proof fn count_among_outliers(ratios: [Int], q1: Int, q3: Int, trim: Trim, m2: Int, at: Int) {
   require 0 <= at < ratios.size
   claim range_list(0, ratios.size)
-      .filter(other => is_outlier(ratios[other], q1, q3, t))
+      .filter(other => is_outlier(ratios[other], q1, q3, trim))
       .count(other => precedes(ratios, m2, other, at))
     == range_list(0, ratios.size)
-      .count(other => is_outlier(ratios[other], q1, q3, t) and precedes(ratios, m2, other, at))
+      .count(other => is_outlier(ratios[other], q1, q3, trim) and precedes(ratios, m2, other, at))
 }

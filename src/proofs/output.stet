@@ -19,12 +19,17 @@ proof fn area_line_is_about(
 ) {
   require every at in positions { 0 <= at < studied.sales.size }
   require area.sale_count == positions.size
-  require is_permutation(area.trimmed, trimmed_among(studied.sales, studied.t, positions))
-  require is_permutation(area.used, used_among(studied.sales, studied.t, positions))
+  require is_permutation(area.trimmed, trimmed_among(studied.sales, studied.trim, positions))
+  require is_permutation(area.used, used_among(studied.sales, studied.trim, positions))
   claim area_line(area, minimum, columns)
     == line_about(area.name.bytes, positions, studied, minimum, columns)
 
-  columns_ignore_order(area.used, used_among(studied.sales, studied.t, positions), minimum, columns)
+  columns_ignore_order(
+    area.used,
+    used_among(studied.sales, studied.trim, positions),
+    minimum,
+    columns,
+  )
 }
 
 proof fn ascii_is_a_byte_each(text: [u8]) {

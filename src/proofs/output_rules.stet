@@ -2,7 +2,7 @@
 part of output_rules
 
 proof fn same_neighborhood_lines(a: Study, b: Study, minimum: Int, columns: Columns) {
-  require a.t == 0, b.t == 0, is_permutation(a.sales, b.sales)
+  require a.trim.t == 0, b.trim.t == 0, is_permutation(a.sales, b.sales)
   claim neighborhood_lines(a.neighborhoods, a, minimum, columns)
     == neighborhood_lines(b.neighborhoods, b, minimum, columns)
 
@@ -26,16 +26,16 @@ proof fn same_neighborhood_lines(a: Study, b: Study, minimum: Int, columns: Colu
 }
 
 proof fn same_overall_median(a: Study, b: Study) {
-  require a.t == 0, b.t == 0, is_permutation(a.sales, b.sales)
+  require a.trim.t == 0, b.trim.t == 0, is_permutation(a.sales, b.sales)
   claim overall_median(a) == overall_median(b)
 
-  all_are_used(a.sales, range_list(0, a.sales.size))
-  all_are_used(b.sales, range_list(0, b.sales.size))
+  all_are_used(a.sales, a.trim, range_list(0, a.sales.size))
+  all_are_used(b.sales, b.trim, range_list(0, b.sales.size))
   prove valuations_at(a.sales, range_list(0, a.sales.size)) == a.sales.map(sale => sale.valuation)
   prove valuations_at(b.sales, range_list(0, b.sales.size)) == b.sales.map(sale => sale.valuation)
   figures_ignore_order(
-    used_among(a.sales, 0, range_list(0, a.sales.size)),
-    used_among(b.sales, 0, range_list(0, b.sales.size)),
+    used_among(a.sales, a.trim, range_list(0, a.sales.size)),
+    used_among(b.sales, b.trim, range_list(0, b.sales.size)),
   )
 }
 
@@ -61,7 +61,7 @@ proof fn names_are_among(a: Study, b: Study) {
 }
 
 proof fn same_neighborhood_line(a: Study, b: Study, name: [u8], minimum: Int, columns: Columns) {
-  require a.t == 0, b.t == 0, is_permutation(a.sales, b.sales)
+  require a.trim.t == 0, b.trim.t == 0, is_permutation(a.sales, b.sales)
   claim line_about(name, members(a.sales, name), a, minimum, columns)
     == line_about(name, members(b.sales, name), b, minimum, columns)
 
@@ -83,7 +83,7 @@ proof fn valuations_of_members(sales: [Sale], name: [u8]) {
 }
 
 proof fn same_jurisdiction_line(a: Study, b: Study, minimum: Int, columns: Columns) {
-  require a.t == 0, b.t == 0, is_permutation(a.sales, b.sales)
+  require a.trim.t == 0, b.trim.t == 0, is_permutation(a.sales, b.sales)
   claim line_about("*", range_list(0, a.sales.size), a, minimum, columns)
     == line_about("*", range_list(0, b.sales.size), b, minimum, columns)
 
@@ -102,20 +102,20 @@ proof fn same_line(
   minimum: Int,
   columns: Columns,
 ) {
-  require a.t == 0, b.t == 0
+  require a.trim.t == 0, b.trim.t == 0
   require every at in in_a { 0 <= at < a.sales.size }, every at in in_b { 0 <= at < b.sales.size }
   require is_permutation(valuations_at(a.sales, in_a), valuations_at(b.sales, in_b))
   claim line_about(name, in_a, a, minimum, columns) == line_about(name, in_b, b, minimum, columns)
 
-  all_are_used(a.sales, in_a)
-  all_are_used(b.sales, in_b)
+  all_are_used(a.sales, a.trim, in_a)
+  all_are_used(b.sales, b.trim, in_b)
   columns_ignore_order(valuations_at(a.sales, in_a), valuations_at(b.sales, in_b), minimum, columns)
 }
 
-proof fn all_are_used(sales: [Sale], positions: [Int]) {
-  require every at in positions { 0 <= at < sales.size }
-  claim trimmed_among(sales, 0, positions).size == 0
-  claim used_among(sales, 0, positions) == valuations_at(sales, positions)
+proof fn all_are_used(sales: [Sale], trim: Trim, positions: [Int]) {
+  require trim.t == 0, every at in positions { 0 <= at < sales.size }
+  claim trimmed_among(sales, trim, positions).size == 0
+  claim used_among(sales, trim, positions) == valuations_at(sales, positions)
 }
 
 pub proof fn columns_ignore_order(a: [Valuation], b: [Valuation], minimum: Int, columns: Columns) {

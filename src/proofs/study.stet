@@ -13,40 +13,40 @@ spec fn covered(areas: [Area], sales: [Sale]) -> [Int] {
 }
 
 // Whether pooling the areas gives the sales at these positions, in some order.
-spec fn pools(areas: [Area], sales: [Sale], t: Int, positions: [Int]) -> Bool {
+spec fn pools(areas: [Area], sales: [Sale], trim: Trim, positions: [Int]) -> Bool {
   opaque
   (every at in positions { 0 <= at < sales.size })
     and areas.sum(area => area.sale_count) == positions.size
-    and is_permutation(areas.flat_map(area => area.trimmed), trimmed_among(sales, t, positions))
-    and is_permutation(areas.flat_map(area => area.used), used_among(sales, t, positions))
+    and is_permutation(areas.flat_map(area => area.trimmed), trimmed_among(sales, trim, positions))
+    and is_permutation(areas.flat_map(area => area.used), used_among(sales, trim, positions))
 }
 
-proof fn pool_is_whole(areas: [Area], sales: [Sale], t: Int) {
-  require are_neighborhoods(areas, sales, t)
-  claim pools(areas, sales, t, range_list(0, sales.size))
+proof fn pool_is_whole(areas: [Area], sales: [Sale], trim: Trim) {
+  require are_neighborhoods(areas, sales, trim)
+  claim pools(areas, sales, trim, range_list(0, sales.size))
 
-  pool_holds_covered(areas, sales, t)
+  pool_holds_covered(areas, sales, trim)
   prove every at in 0..sales.size { is_in_one_of(areas, sales, at) }
   prove covered(areas, sales) == range_list(0, sales.size)
 }
 
 // This is by induction, taking off the last area.
-proof fn pool_holds_covered(areas: [Area], sales: [Sale], t: Int) {
-  require every area in areas { is_neighborhood(area, sales, t) }
+proof fn pool_holds_covered(areas: [Area], sales: [Sale], trim: Trim) {
+  require every area in areas { is_neighborhood(area, sales, trim) }
   require areas.all_distinct(area => area.name)
-  claim pools(areas, sales, t, covered(areas, sales))
+  claim pools(areas, sales, trim, covered(areas, sales))
 
   if areas.size > 0 {
     earlier = areas[..areas.size - 1]
     last = areas[areas.size - 1]
     prove areas == earlier + [last]
-    pool_holds_covered(earlier, sales, t)
+    pool_holds_covered(earlier, sales, trim)
     covers_one_more(earlier, last, sales)
-    pools_one_more(earlier, last, sales, t, covered(earlier, sales))
+    pools_one_more(earlier, last, sales, trim, covered(earlier, sales))
     pools_in_any_order(
       areas,
       sales,
-      t,
+      trim,
       covered(earlier, sales) + members(sales, last.name.bytes),
       covered(areas, sales),
     )
@@ -68,33 +68,33 @@ proof fn covers_one_more(earlier: [Area], last: Area, sales: [Sale]) {
   }
 }
 
-proof fn pools_one_more(earlier: [Area], last: Area, sales: [Sale], t: Int, positions: [Int]) {
-  require pools(earlier, sales, t, positions), is_neighborhood(last, sales, t)
+proof fn pools_one_more(earlier: [Area], last: Area, sales: [Sale], trim: Trim, positions: [Int]) {
+  require pools(earlier, sales, trim, positions), is_neighborhood(last, sales, trim)
 
   spec own = members(sales, last.name.bytes)
-  claim pools(earlier + [last], sales, t, positions + own)
+  claim pools(earlier + [last], sales, trim, positions + own)
 
-  prove used_among(sales, t, positions + own) == used_among(sales, t, positions) + last.used
+  prove used_among(sales, trim, positions + own) == used_among(sales, trim, positions) + last.used
   prove (earlier + [last]).flat_map(area => area.trimmed)
     == earlier.flat_map(area => area.trimmed) + last.trimmed
   prove (earlier + [last]).flat_map(area => area.used)
     == earlier.flat_map(area => area.used) + last.used
   prove is_permutation(
     (earlier + [last]).flat_map(area => area.trimmed),
-    trimmed_among(sales, t, positions + own),
+    trimmed_among(sales, trim, positions + own),
   )
   prove is_permutation(
     (earlier + [last]).flat_map(area => area.used),
-    used_among(sales, t, positions + own),
+    used_among(sales, trim, positions + own),
   )
 }
 
-proof fn pools_in_any_order(areas: [Area], sales: [Sale], t: Int, a: [Int], b: [Int]) {
-  require pools(areas, sales, t, a), is_permutation(a, b)
-  claim pools(areas, sales, t, b)
+proof fn pools_in_any_order(areas: [Area], sales: [Sale], trim: Trim, a: [Int], b: [Int]) {
+  require pools(areas, sales, trim, a), is_permutation(a, b)
+  claim pools(areas, sales, trim, b)
 
-  prove is_permutation(used_among(sales, t, a), used_among(sales, t, b)) by {
-    permutation_filter(a, b, at => not is_trimmed(sales, t, at))
+  prove is_permutation(used_among(sales, trim, a), used_among(sales, trim, b)) by {
+    permutation_filter(a, b, at => not is_trimmed(sales, trim, at))
   }
 }
 
