@@ -1,5 +1,5 @@
-// ratio-study --date YYYY-MM-DD [--rate N] [--trim none|1.5|3] [--min N] [--cod N] [--trimmed]
-// [--level N] [--tolerance T] [--confidence 90|95] [FILE]
+// ratio-study --date YYYY-MM-DD [--rate N] [--trim none|1.5|3] [--limits LOW,HIGH] [--min N]
+// [--cod N] [--trimmed] [--level N] [--tolerance T] [--confidence 90|95] [FILE]
 //
 // Compares assessed values with sale prices, as SPEC.md describes. Only this module uses ports.
 import io

@@ -216,6 +216,76 @@ test "without --level, the tolerance and the confidence change nothing" with sce
     == CommandResult { stdout }
 }
 
+const list_header = "id,neighborhood,adjusted,ratio\n"
+
+const one_nominal_price = header + """
+  a1,A,2024-01-15,100000,90000
+  a2,A,2024-01-15,100000,95000
+  a3,A,2024-01-15,100,250000
+  a4,A,2024-01-15,100000,105000
+  a5,A,2024-01-15,100000,110000
+
+  """
+
+test "a sale that the limits trim is in no figure, not even those of *" with scenarios {
+  stdout = report_header + """
+    A,5,1,4,1.0000,7.50,1.000,uniform,neutral
+    *,5,1,4,1.0000,7.50,1.000,uniform,neutral
+
+    """
+  expect run_tool("--date 2024-01-01 --limits 50,200 --min 4", one_nominal_price)
+    == CommandResult { stdout }
+}
+
+test "with --trim none, the limits change nothing" with scenarios {
+  expect run_tool("--date 2024-01-01 --limits 50,200 --trim none --trimmed", one_nominal_price)
+    == CommandResult { stdout: list_header }
+}
+
+test "a ratio exactly on a limit isn't beyond it" with scenarios {
+  input = sales_at("2024-01-15", 1_000_000, [
+    ("B", [500_000, 900_000, 1_000_000, 1_100_000, 2_000_001]),
+    ("A", [2_000_000, 900_000, 499_999, 1_000_000, 1_100_000]),
+  ])
+  expect run_tool("--date 2024-01-01 --trimmed --limits 50,200", input)
+    == CommandResult { stdout: list_header + "b5,B,1000000,2.000001\na3,A,1000000,0.499999\n" }
+}
+
+test "the limits judge the ratio to the adjusted price" with scenarios {
+  input = sales_at("2023-01-15", 100_000, [("A", [53_760, 100_800, 112_000, 123_200, 212_800])])
+  expect run_tool("--date 2024-01-01 --rate 100 --limits 50,200 --trimmed", input)
+    == CommandResult { stdout: list_header + "a1,A,112000,0.480000\n" }
+}
+
+test "the fences are as before, and a sale that's beyond a limit too is listed once"
+    with scenarios {
+  input = sales_at("2024-01-15", 100_000, [
+    ("A", List.filled(7, 100_000) + [110_000, 125_000, 300_000]),
+    ("B", List.filled(5, 100_000) + [150_000]),
+  ])
+  expect run_tool("--date 2024-01-01 --limits 0,200 --trimmed", input)
+    == CommandResult { stdout: list_header + "a10,A,100000,3.000000\nb6,B,100000,1.500000\n" }
+}
+
+test "the limits trim in the level report too" with scenarios {
+  input =
+    sales_at("2024-01-15", 100_000, [("A", [76_000, 78_000, 80_000, 82_000, 84_000, 160_000])])
+  stdout = level_header + """
+    A,6,1,5,0.8000,0.7600,0.8400,low,within,1.2500
+    *,6,1,5,0.8000,0.7600,0.8400,low,-,1.2500
+
+    """
+  expect run_tool("--date 2024-01-01 --level 100 --confidence 90 --trim 3 --limits 50,150", input)
+    == CommandResult { stdout }
+}
+
+test "the limits never take more than a fifth of a neighborhood" with scenarios {
+  input =
+    sales_at("2024-01-15", 100, [("A", [100, 100, 100, 900]), ("B", [300, 100, 100, 100, 400])])
+  expect run_tool("--date 2024-01-01 --limits 50,200 --trimmed", input)
+    == CommandResult { stdout: list_header + "b5,B,100,4.000000\n" }
+}
+
 test "bad input exits with 1" with scenarios {
   (rate, input, code) = each(
     (0, "", "missing-header"),
@@ -247,6 +317,10 @@ test "bad arguments exit with 2, before anything is read" with scenarios {
     ("--date ''", "bad-value"),
     ("--date 2024-01-01 --trimmed --level 0", "bad-option"),
     ("--date 2024-01-01 --level 100 --confidence 99", "bad-value"),
+    ("--date 2024-01-01 --limits 100,100", "bad-value"),
+    ("--date 2024-01-01 --limits 50", "bad-value"),
+    ("--date 2024-01-01 --limits '50, 200'", "bad-value"),
+    ("--date 2024-01-01 --limits ''", "bad-value"),
   )
   expect_failure(run_tool(arguments, header), 2, code)
 }

@@ -7,7 +7,7 @@ import ./fields { parse_date, parse_integer }
 import ./estimates { Confidence }
 import ./levels { LegalLevel, Standard, Tolerance }
 import ./ratios { Rate, StudyDate }
-import ./trimming { DoubledFactor, Trim }
+import ./trimming { DoubledFactor, LimitPercent, Limits, Trim }
 import ./verdicts { CodLimit }
 
 pub type Minimum = Int where 1 <= it <= 1_000_000
@@ -37,6 +37,7 @@ pub table Option | takes: Str {
   date           | "a real date from 1900 to 2199, as YYYY-MM-DD"
   rate           | "an integer from -500 to 500"
   trim           | "none, 1.5 or 3"
+  limits         | "LOW,HIGH, two integers from 0 to 1000 with LOW less than HIGH"
   min            | "an integer from 1 to 1000000"
   cod            | "an integer from 5 to 100"
   trimmed        | "no value"
@@ -88,6 +89,7 @@ pub fn parse(arguments: [Setting]) -> Options {
       :date => date = parse_date(value) else fail bad_value
       :rate => rate = parse_rate(value) else fail bad_value
       :trim => trim.t = parse_trim(value) else fail bad_value
+      :limits => trim.limits = parse_limits(value) else fail bad_value
       :min => minimum = parse_minimum(value) else fail bad_value
       :cod => cod_limit = parse_cod_limit(value) else fail bad_value
       :level => level = parse_level(value) else fail bad_value
@@ -119,6 +121,16 @@ pub fn parse(arguments: [Setting]) -> Options {
 fn option_named(argument: Str) -> Option? { Option.from_name(try argument.strip_prefix("--")) }
 
 fn parse_rate(value: Str) -> Rate? { Rate.of(try parse_integer(value)) }
+
+fn parse_limits(value: Str) -> Limits? {
+  (before, after) = value.cut(',')
+  low = try parse_limit_percent(before)
+  high = try parse_limit_percent(try after)
+  if low >= high { return none }
+  Limits { low, high }
+}
+
+fn parse_limit_percent(value: Str) -> LimitPercent? { LimitPercent.of(try parse_integer(value)) }
 
 fn parse_minimum(value: Str) -> Minimum? { Minimum.of(try parse_integer(value)) }
 

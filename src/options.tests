@@ -6,7 +6,7 @@ test "only the date is required" {
   options = parse_line("--date 2024-01-01")
   expect "{options.date}" == "2024-01-01"
   expect (options.rate, options.trim.t, options.minimum, options.cod_limit) == (0, 3, 5, 15)
-  expect options.output is :report and options.file is none
+  expect options.output is :report and options.file is none and options.trim.limits is none
 }
 
 test "arguments come in any order" {
@@ -37,6 +37,25 @@ test "a value that's malformed or out of range is refused" {
   }
 
   for value in ["4", "101", "015"] { expect parse_line("--cod {value}") fails :bad_value(:cod) }
+}
+
+test "the limits may be anywhere from 0 to 1000, before or after --trim" {
+  (low, high) = each((0, 1), (0, 1000), (50, 200), (999, 1000))
+  arguments = each("--limits {low},{high} --trim 3", "--trim 3 --limits {low},{high}")
+  expect parse_line("--date 2024-01-01 {arguments}").trim
+    == Trim { t: 6, limits: Limits { low, high } }
+}
+
+test "any other limits are refused, even with --trim none" {
+  values = [
+    "100,100", "200,50", "0,0", "0,1001", "-1,200", "-0,200", "00,200", "050,200", "50,0200",
+    "+50,200", "50,+200", "50.0,200", "50", "50,", ",200", ",", "50,200,", "50,,200", "50,100,200",
+    "50-200", "50%,200%", "0,18446744073709551617",
+  ]
+  trim = each("", "--trim none")
+  for value in values {
+    expect parse_line("{trim} --limits {value}") fails :bad_value(:limits)
+  }
 }
 
 test "the level's tolerance is 10 and its confidence 95, unless they're given" {
@@ -101,7 +120,7 @@ test "the leftmost mistake is reported, and a missing date last" {
 // Each option, a good value for each, and some arguments that look like one or the other.
 const vocabulary: List<Text> = [
   "--date", "--rate", "--trim", "--min", "--cod", "--trimmed", "--level", "--tolerance",
-  "--confidence", "2024-01-01", "3", "7", "-7", "-", "--min ", "",
+  "--confidence", "--limits", "2024-01-01", "3", "7", "-7", "-", "--min ", "",
 ]
 
 const good_values: List<(Text, Text)> = [
@@ -110,6 +129,7 @@ const good_values: List<(Text, Text)> = [
   ("--rate", "7"),
   ("--rate", "-7"),
   ("--trim", "3"),
+  ("--limits", "3,7"),
   ("--min", "3"),
   ("--min", "7"),
   ("--cod", "7"),
@@ -146,7 +166,8 @@ fn modeled(words: [Text]) -> Text {
 
   date = given.get("--date") else return "missing-date"
   t = if given.has("--trim") { 6 } else { 3 }
-  limits = "{given.get("--min") else "5"} {given.get("--cod") else "15"}"
+  believable = given.get("--limits") else "none"
+  limits = "{believable} {given.get("--min") else "5"} {given.get("--cod") else "15"}"
   reads_file = (given.get("FILE") else "-") != "-"
   z = if given.has("--confidence") { 1645 } else { 1960 }
   output = if given.get("--level") is some(level) {
@@ -165,7 +186,8 @@ fn parsed(words: [Text]) -> Text {
     return e.message().cut(':').0
   }
 
-  limits = "{chosen.minimum} {chosen.cod_limit}"
+  believable = chosen.trim.limits.map(given => "{given.low},{given.high}") else "none"
+  limits = "{believable} {chosen.minimum} {chosen.cod_limit}"
   reads_file = chosen.file is not none
   output = match chosen.output {
     :report => "report"
