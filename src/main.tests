@@ -466,6 +466,14 @@ test "runs near the legal level match the model's" (seed: u64) with scenarios {
   expect_as_modeled(samples.draw_near_law(seed))
 }
 
+test "runs with limits match the model's" (seed: u64) with scenarios {
+  expect_as_modeled(samples.with_limits(samples.draw(seed), seed))
+}
+
+test "runs near the limits match the model's" (seed: u64) with scenarios {
+  expect_as_modeled(samples.draw_near_limits(seed))
+}
+
 test "runs with odd or bad lines match the model's" (seed: u64) with scenarios {
   expect_as_modeled(samples.draw_untidy(seed))
 }
@@ -474,6 +482,7 @@ test "so do the samples that are known to reach the rare cases" with scenarios {
   seed = u64(each(0..samples.known_count))
   expect_as_modeled(samples.draw(seed))
   expect_as_modeled(samples.draw_near_law(seed))
+  expect_as_modeled(samples.draw_near_limits(seed))
 }
 
 test "and those that are known to reach every failure" with scenarios {

@@ -1,11 +1,19 @@
-// A slow, plain version of the input's format and R1 to R17, written from SPEC.md's words. It calls
+// A slow, plain version of the input's format and R1 to R18, written from SPEC.md's words. It calls
 // none of the program, and none of the library's readers of dates and numbers.
 import big { Integer }
 
 pub data Row { id: Text, neighborhood: Text, year: Int, month: Int, price: Int, assessed: Int }
 
-// The year and the month are the valuation date's.
-pub data Choices { year: Int, month: Int, rate: Int, t: Int, min: Int, cod: Int }
+// The year and the month are the valuation date's, and the limits are LOW and HIGH.
+pub data Choices {
+  year: Int,
+  month: Int,
+  rate: Int,
+  t: Int,
+  min: Int,
+  cod: Int,
+  limits: (Int, Int)? = none,
+}
 
 // The values of --level, --tolerance and --confidence.
 pub data Law { n: Int, t: Int, confidence: Int }
@@ -149,19 +157,22 @@ fn names(sales: [Measured]) -> List<Text> {
   Set.of(sales.map(sale => sale.row.neighborhood)).keys().sorted()
 }
 
-fn trimmed_lines(sales: [Measured], t: Int) -> List<Int> {
+fn trimmed_lines(sales: [Measured], choices: Choices) -> List<Int> {
   names(sales)
-    .flat_map(name => trimmed_among(sales.filter(sale => sale.row.neighborhood == name), t))
+    .flat_map(name => trimmed_among(sales.filter(sale => sale.row.neighborhood == name), choices))
     .map(sale => sale.line)
 }
 
-fn trimmed_among(neighbors: [Measured], t: Int) -> List<Measured> {
-  cap = neighbors.size / 5
+fn trimmed_among(neighbors: [Measured], choices: Choices) -> List<Measured> {
+  (cap, t) = (neighbors.size / 5, choices.t)
   if cap == 0 or t == 0 { return [] }
 
   (q1, q3, middle) = (q(neighbors, 1), q(neighbors, 3), m2(neighbors))
   var outliers = neighbors.filter(
-    other => 8 * other.r < 2 * q1 - t * (q3 - q1) or 8 * other.r > 2 * q3 + t * (q3 - q1)
+    other => 8 * other.r < 2 * q1 - t * (q3 - q1)
+      or 8 * other.r > 2 * q3 + t * (q3 - q1)
+      or (choices.limits is some((low, high))
+        and (other.r < 10_000 * low or other.r > 10_000 * high))
   )
   while outliers.size > cap {
     // Spare the nearest, and of those the latest.
@@ -202,7 +213,7 @@ fn line_for(name: Str, sales: [Measured], used: [Measured], choices: Choices) ->
 
 pub fn report(input: [u8], choices: Choices) -> Text {
   sales = read(input, choices)
-  trimmed = trimmed_lines(sales, choices.t)
+  trimmed = trimmed_lines(sales, choices)
   used = sales.filter(sale => not trimmed.has(sale.line))
   var text = "neighborhood,sales,trimmed,used,median,cod,prd,uniformity,equity\n"
   for name in names(sales) {
@@ -216,7 +227,7 @@ pub fn report(input: [u8], choices: Choices) -> Text {
 
 pub fn trimmed_list(input: [u8], choices: Choices) -> Text {
   sales = read(input, choices)
-  trimmed = trimmed_lines(sales, choices.t)
+  trimmed = trimmed_lines(sales, choices)
   var text = "id,neighborhood,adjusted,ratio\n"
   for sale in sales.filter(each_sale => trimmed.has(each_sale.line)) {
     text += "{sale.row.id},{sale.row.neighborhood},{sale.adjusted},{decimal(sale.r, 6)}\n"
@@ -277,7 +288,7 @@ fn level_columns(used: [Measured], pool: [Measured], min: Int, law: Law) -> List
 
 pub fn level_report(input: [u8], choices: Choices, law: Law) -> Text {
   sales = read(input, choices)
-  trimmed = trimmed_lines(sales, choices.t)
+  trimmed = trimmed_lines(sales, choices)
   pool = sales.filter(sale => not trimmed.has(sale.line))
   var text = "neighborhood,sales,trimmed,used,median,lower,upper,level,relative,factor\n"
   for line in report(input, choices).lines()[1..] {

@@ -189,6 +189,56 @@ test "the known samples reach each verdict of the level report, and extreme fact
   expect factors.has("0.0000") and factors.any(factor => factor.size >= "1000.0000".size)
 }
 
+// The same run, with any limits that SPEC.md allows. Often they're on both sides of 100.
+pub fn with_limits(sample: Sample, seed: u64) -> Sample {
+  var rng = random.new(seed +% 1)
+  low = between(edit rng, 0, one_of(edit rng, [99, 99, 999]))
+  high = between(edit rng, low + 1, min(low + one_of(edit rng, [150, 1000]), 1000))
+  Sample {
+    ..sample,
+    arguments: "{sample.arguments} --limits {low},{high}",
+    choices: model.Choices { ..sample.choices, limits: (low, high) },
+  }
+}
+
+// Most of a neighborhood's ratios are alike, and the rest are on a limit or a millionth beside it.
+// So the fences' outliers and the limits' often compete for the cap, and tie.
+pub fn draw_near_limits(seed: u64) -> Sample {
+  sample = with_limits(draw(seed), seed)
+  (low, high) = sample.choices.limits else never
+  var rng = random.new(~seed)
+  var rows = List<model.Row>()
+  for neighborhood in neighborhoods {
+    usual = 10_000 * between(edit rng, low, high)
+    for _ in 0..rng.below(16) {
+      near_limit = 10_000 * one_of(edit rng, [low, high]) + between(edit rng, -1, 1)
+      ratio = if rng.below(3) == 0 { near_limit } else { usual }
+      rows.push(model.Row {
+        id: "s{rows.size}",
+        neighborhood,
+        year: sample.choices.year,
+        month: sample.choices.month,
+        price: 1_000_000,
+        assessed: max(ratio, 1),  // A limit may be 0, but a ratio may not.
+      })
+    }
+  }
+
+  rng.shuffle(edit rows)
+  Sample { ..sample, input: input_of(rows).into_bytes() }
+}
+
+test "in most of the known samples near the limits, the limits change what's trimmed" {
+  var changed = 0
+  for seed in 0..known_count {
+    sample = draw_near_limits(u64(seed))
+    without = model.trimmed_list(sample.input, model.Choices { ..sample.choices, limits: none })
+    if model.trimmed_list(sample.input, sample.choices) != without { changed += 1 }
+  }
+
+  expect changed > known_count / 2
+}
+
 // The first lines of a sample, with quotes, CRLFs and empty lines, and most often with mistakes.
 pub fn draw_untidy(seed: u64) -> Sample {
   sample = draw(seed)
