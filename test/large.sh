@@ -43,6 +43,17 @@ awk -F, 'BEGIN { print "id,neighborhood,adjusted,ratio" } $5 == "1" { print $1 "
 "$PROGRAM" --date 2024-01-01 --trimmed < sales.csv > out
 cmp expected out
 
+# The fences trim none of the ranked ratios, but over nine tenths are beyond these limits. Only a
+# fifth go: the 110000 at each end, less the 20000 lowest, which are inside the limits.
+awk -F, 'NR == 1 || ($5 > 20000 && $5 <= 110000) || $5 > 890000 { print $1 }' \
+  ranked.csv > expected
+"$PROGRAM" --date 2024-01-01 --limits 0,200 --trimmed ranked.csv > out
+cut -d, -f1 out | cmp expected -
+for output in '' '--level 100'; do
+  "$PROGRAM" --date 2024-01-01 --limits 0,200 $output ranked.csv > out
+  [ "$(tail -n 1 out | cut -d, -f1-5)" = '*,1000000,200000,800000,49.0001' ]
+done
+
 # The number of neighborhoods has no limit. Here each sale has its own.
 awk -F, -v OFS=, 'NR > 1 { $2 = $1 } { print }' sales.csv > scattered.csv
 {
