@@ -177,6 +177,10 @@ pub fn Study.jurisdiction(self) -> Area {
 pub fn Study.trimmed_in_input_order(self) -> List<Int> {
   claim result == trimmed_among(@sales, @trim, range_list(0, @sales.size))
 
+  // P11. No sale is listed twice, and the list is as long as the reports' trimmed counts say.
+  claim result.all_distinct(at => at)
+  claim result.size == @neighborhoods.sum(area => area.trimmed.size)
+
   proof pool_is_whole(@neighborhoods, @sales, @trim)
   positions = @neighborhoods.flat_map(area => area.trimmed)
   spec expected = trimmed_among(@sales, @trim, range_list(0, @sales.size))

@@ -82,6 +82,26 @@ pub fn trimmed_positions(ratios: [Ratio], trim: Trim) -> List<Int> {
 
   claim every at in 0..n { result.has(at) == is_picked(ratios, trim, at) }
 
+  // A ratio that the user doesn't believe stays only if the cap is full, of others no nearer.
+  claim every at in 0..n {
+    if trim.t != 0 and is_beyond_limits(ratios[at], trim.limits) and not result.has(at) {
+      result.size == n / 5
+        and every other in result { gap(ratios[other], m2) >= gap(ratios[at], m2) }
+    }
+  }
+
+  // P12. This is P1 with the fences alone.
+  claim if trim.limits is none and trim.t != 0 and n / 5 >= 1 {
+    every at in 0..n {
+      result.has(at)
+        == (is_beyond_fences(ratios[at], q1, q3, trim.t)
+          and range_list(0, n).count(
+            other => is_beyond_fences(ratios[other], q1, q3, trim.t)
+              and precedes(ratios, m2, other, at)
+          ) < n / 5)
+    }
+  }
+
   cap = ratios.size / 5
   if trim.t == 0 or cap == 0 { return [] }
 
