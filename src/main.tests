@@ -286,6 +286,26 @@ test "the limits never take more than a fifth of a neighborhood" with scenarios 
     == CommandResult { stdout: list_header + "b5,B,100,4.000000\n" }
 }
 
+test "a sale beyond the limits is trimmed before one that's farther from the median"
+    with scenarios {
+  input = sales_at("2024-01-15", 100_000, [("A", [40_000, 190_000] + List.filled(5, 100_000))])
+  stdout = report_header + """
+    A,7,1,6,1.0000,15.00,1.000,uniform,neutral
+    *,7,1,6,1.0000,15.00,1.000,uniform,neutral
+
+    """
+  expect run_tool("--date 2024-01-01 --limits 50,200", input) == CommandResult { stdout }
+}
+
+test "the room that's left in the cap goes to the farthest, and in a tie the earlier"
+    with scenarios {
+  input = sales_at("2024-01-15", 100_000, [
+    ("A", [170_000, 190_000, 190_000, 45_000] + List.filled(10, 100_000)),
+  ])
+  expect run_tool("--date 2024-01-01 --limits 50,200 --trimmed", input)
+    == CommandResult { stdout: list_header + "a2,A,100000,1.900000\na4,A,100000,0.450000\n" }
+}
+
 test "bad input exits with 1" with scenarios {
   (rate, input, code) = each(
     (0, "", "missing-header"),
