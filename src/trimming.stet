@@ -90,6 +90,13 @@ pub fn trimmed_positions(ratios: [Ratio], trim: Trim) -> List<Int> {
     }
   }
 
+  // If the ratios that the user doesn't believe fit in the cap, none of them stays.
+  claim if trim.t != 0 and ratios.count(ratio => is_beyond_limits(ratio, trim.limits)) <= n / 5 {
+    every at in 0..n {
+      if is_beyond_limits(ratios[at], trim.limits) { result.has(at) }
+    }
+  }
+
   // P12. This is P1 with the fences alone.
   claim if trim.limits is none and trim.t != 0 and n / 5 >= 1 {
     every at in 0..n {
