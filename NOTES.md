@@ -2,10 +2,9 @@
 
 ## Open questions
 - **Should `--limits` be able to trim more than a fifth of a neighborhood?** Its ticket says that a sale beyond the limits "is an outlier too" and "is trimmed", but doesn't mention the cap, which must always hold (rule 1). The program keeps the cap, so such a sale stays in the figures, those of `*` too, and off the trimmed list, when the cap has no room for it. With `--limits 50,200`, a ratio of 2500 is trimmed beside four ordinary sales, but stays beside three. Of two such ratios among nine sales, one stays.
-- **When the cap can't take every outlier, should those beyond the limits go first?** The ticket doesn't mention the order either, so the farthest from the median still goes first (rule 1). With `--limits 50,200` and ratios of 0.4, 1.9 and five of 1, the fences' 1.9 is trimmed, and the 0.4 stays.
 
 ## Rules that must always hold
-1. Only outliers are trimmed, the farthest first, and a neighborhood never loses more than a fifth of its sales (P1). That goes for the outliers of `--limits` too (R18).
+1. Only outliers are trimmed, first those beyond the limits and then the farthest, and a neighborhood never loses more than a fifth of its sales (P1). That goes for the outliers of `--limits` too (R18).
 2. A price is adjusted to the nearest unit, and a sale whose price would vanish is refused, never studied (P2).
 3. Every figure is exact, however large the amounts, and none is published from fewer sales than the minimum (P4).
 4. A verdict always agrees with the figure that's printed beside it (P3, R11, R14, R15).

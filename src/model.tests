@@ -157,6 +157,10 @@ fn names(sales: [Measured]) -> List<Text> {
   Set.of(sales.map(sale => sale.row.neighborhood)).keys().sorted()
 }
 
+fn is_beyond_limits(sale: Measured, choices: Choices) -> Bool {
+  choices.limits is some((low, high)) and (sale.r < 10_000 * low or sale.r > 10_000 * high)
+}
+
 fn trimmed_lines(sales: [Measured], choices: Choices) -> List<Int> {
   names(sales)
     .flat_map(name => trimmed_among(sales.filter(sale => sale.row.neighborhood == name), choices))
@@ -171,12 +175,13 @@ fn trimmed_among(neighbors: [Measured], choices: Choices) -> List<Measured> {
   var outliers = neighbors.filter(
     other => 8 * other.r < 2 * q1 - t * (q3 - q1)
       or 8 * other.r > 2 * q3 + t * (q3 - q1)
-      or (choices.limits is some((low, high))
-        and (other.r < 10_000 * low or other.r > 10_000 * high))
+      or is_beyond_limits(other, choices)
   )
   while outliers.size > cap {
-    // Spare the nearest, and of those the latest.
-    nearest = outliers.find_min_by(other => ((2 * other.r - middle).abs(), -other.line)) else never
+    // Spare one inside the limits if there is one: the nearest, and of those the latest.
+    nearest = outliers.find_min_by(
+      other => (is_beyond_limits(other, choices), (2 * other.r - middle).abs(), -other.line)
+    ) else never
     _ = outliers.remove(nearest)
   }
 

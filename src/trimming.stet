@@ -36,11 +36,18 @@ pub spec fn is_outlier(r: Int, q1: Int, q3: Int, trim: Trim) -> Bool {
   is_beyond_fences(r, q1, q3, trim.t) or is_beyond_limits(r, trim.limits)
 }
 
-// R7's order, on two positions: the farther from the median goes first, and in a tie the earlier.
-pub spec fn precedes(ratios: [Int], m2: Int, a: Int, b: Int) -> Bool {
+// Whether the ratio at a is farther from the median than the one at b, or as far and earlier.
+spec fn is_farther(ratios: [Int], m2: Int, a: Int, b: Int) -> Bool {
   gap_a = gap(ratios.get(a) else 0, m2)
   gap_b = gap(ratios.get(b) else 0, m2)
   gap_a > gap_b or (gap_a == gap_b and a < b)
+}
+
+// R7's order, on two positions: one that's beyond the limits goes first, and then the farther.
+pub spec fn precedes(ratios: [Int], m2: Int, trim: Trim, a: Int, b: Int) -> Bool {
+  is_a_beyond = is_beyond_limits(ratios.get(a) else 0, trim.limits)
+  is_b_beyond = is_beyond_limits(ratios.get(b) else 0, trim.limits)
+  if is_a_beyond == is_b_beyond { is_farther(ratios, m2, a, b) } else { is_a_beyond }
 }
 
 // R5 to R7 as one term, for claims in other modules: whether the ratio at a position is trimmed.
@@ -54,9 +61,9 @@ pub spec fn is_picked(ratios: [Ratio], trim: Trim, at: Int) -> Bool {
   trim.t != 0
     and 0 <= at < n
     and is_outlier(ratios[at], q1, q3, trim)
-    and range_list(0, n)
-        .count(other => is_outlier(ratios[other], q1, q3, trim) and precedes(ratios, m2, other, at))
-      < n / 5
+    and range_list(0, n).count(
+      other => is_outlier(ratios[other], q1, q3, trim) and precedes(ratios, m2, trim, other, at)
+    ) < n / 5
 }
 
 // Takes a neighborhood's ratios in input order, and returns the positions of those to trim.
@@ -75,18 +82,21 @@ pub fn trimmed_positions(ratios: [Ratio], trim: Trim) -> List<Int> {
       result.has(at)
         == (is_outlier(ratios[at], q1, q3, trim)
           and range_list(0, n).count(
-            other => is_outlier(ratios[other], q1, q3, trim) and precedes(ratios, m2, other, at)
+            other => is_outlier(ratios[other], q1, q3, trim)
+              and precedes(ratios, m2, trim, other, at)
           ) < n / 5)
     }
   }
 
   claim every at in 0..n { result.has(at) == is_picked(ratios, trim, at) }
 
-  // A ratio that the user doesn't believe stays only if the cap is full, of others no nearer.
+  // A ratio that the user doesn't believe stays only if the cap is full, of others like it.
   claim every at in 0..n {
     if trim.t != 0 and is_beyond_limits(ratios[at], trim.limits) and not result.has(at) {
-      result.size == n / 5
-        and every other in result { gap(ratios[other], m2) >= gap(ratios[at], m2) }
+      result.size == n / 5 and every other in result {
+        is_beyond_limits(ratios[other], trim.limits)
+          and gap(ratios[other], m2) >= gap(ratios[at], m2)
+      }
     }
   }
 
@@ -104,11 +114,12 @@ pub fn trimmed_positions(ratios: [Ratio], trim: Trim) -> List<Int> {
         == (is_beyond_fences(ratios[at], q1, q3, trim.t)
           and range_list(0, n).count(
             other => is_beyond_fences(ratios[other], q1, q3, trim.t)
-              and precedes(ratios, m2, other, at)
+              and is_farther(ratios, m2, other, at)
           ) < n / 5)
     }
   }
 
+  proof unbelievable_are_picked(ratios, trim)
   cap = ratios.size / 5
   if trim.t == 0 or cap == 0 { return [] }
 
@@ -116,13 +127,13 @@ pub fn trimmed_positions(ratios: [Ratio], trim: Trim) -> List<Int> {
   lower_quartile = quadrupled_quartile(ascending, 1)
   upper_quartile = quadrupled_quartile(ascending, 3)
   outliers = outlier_positions(ratios, lower_quartile, upper_quartile, trim)
-  var ranked = farthest_first(outliers, ratios, doubled_median(ascending))
+  var ranked = in_trimming_order(outliers, ratios, doubled_median(ascending), trim)
 
   // As many outliers precede each one as its index in `ranked`, so the first `cap` are P1's.
   prove every index, at in ranked {
-    range_list(0, n)
-        .count(other => is_outlier(ratios[other], q1, q3, trim) and precedes(ratios, m2, other, at))
-      == index
+    range_list(0, n).count(
+      other => is_outlier(ratios[other], q1, q3, trim) and precedes(ratios, m2, trim, other, at)
+    ) == index
   } by {
     count_among_outliers(ratios, q1, q3, trim, m2, at)
   }
@@ -168,22 +179,69 @@ fn is_believable(ratio: Ratio, limits: Limits?) -> Bool {
 }
 
 // Puts positions in R7's order.
-fn farthest_first(positions: [Int], ratios: [Ratio], median: DoubledMedian) -> List<Int> {
+fn in_trimming_order(
+  positions: [Int],
+  ratios: [Ratio],
+  median: DoubledMedian,
+  trim: Trim,
+) -> List<Int> {
   proved require every at in positions { 0 <= at < ratios.size }
   proved require positions.all_distinct(at => at)
   claim is_permutation(result, positions)
   claim every index, at in result {
-    positions.count(other => precedes(ratios, median, other, at)) == index
+    positions.count(other => precedes(ratios, median, trim, other, at)) == index
   }
 
-  ranked = positions.sorted_by(at => (-doubled_distance(ratios[at], median), at))
+  ranked = positions.sorted_by(
+    at => (is_believable(ratios[at], trim.limits), -doubled_distance(ratios[at], median), at)
+  )
   prove every index, at in ranked {
-    ranked.count(other => precedes(ratios, median, other, at)) == index
+    ranked.count(other => precedes(ratios, median, trim, other, at)) == index
   } by {
-    count_of_prefix(ranked, index, other => precedes(ratios, median, other, at))
+    count_of_prefix(ranked, index, other => precedes(ratios, median, trim, other, at))
   }
 
   ranked
+}
+
+// Only others like it precede a ratio that's beyond the limits.
+proof fn unbelievable_are_picked(ratios: [Ratio], trim: Trim) {
+  require ratios.size <= Size.max_items()
+
+  spec n = ratios.size
+  spec beyond = ratios.count(ratio => is_beyond_limits(ratio, trim.limits))
+  claim if trim.t != 0 and beyond <= n / 5 {
+    every at in 0..n {
+      if is_beyond_limits(ratios[at], trim.limits) { is_picked(ratios, trim, at) }
+    }
+  }
+
+  q1 = q(ratios.sorted(), 1)
+  q3 = q(ratios.sorted(), 3)
+  m2 = m2_of(ratios.sorted())
+  prove range_list(0, n).map(at => ratios[at]) == ratios
+  prove range_list(0, n).count(at => is_beyond_limits(ratios[at], trim.limits)) == beyond
+  prove every at in 0..n {
+    if is_beyond_limits(ratios[at], trim.limits) {
+      range_list(0, n).count(
+        other => is_outlier(ratios[other], q1, q3, trim) and precedes(ratios, m2, trim, other, at)
+      ) < beyond
+    }
+  } by {
+    count_is_less(
+      range_list(0, n),
+      at,
+      other => is_outlier(ratios.get(other) else 0, q1, q3, trim)
+        and precedes(ratios, m2, trim, other, at),
+      other => is_beyond_limits(ratios.get(other) else 0, trim.limits),
+    )
+  }
+}
+
+proof fn count_is_less(items: [Int], extra: Int, few: fn(Int) -> Bool, many: fn(Int) -> Bool) {
+  require items.has(extra), many(extra), not few(extra)
+  require every item in items { many(item) or not few(item) }
+  claim items.count(few) < items.count(many)
 }
 
 proof fn count_of_prefix(items: [Int], size: Int, passes: fn(Int) -> Bool) {
@@ -195,7 +253,8 @@ proof fn count_among_outliers(ratios: [Int], q1: Int, q3: Int, trim: Trim, m2: I
   require 0 <= at < ratios.size
   claim range_list(0, ratios.size)
       .filter(other => is_outlier(ratios[other], q1, q3, trim))
-      .count(other => precedes(ratios, m2, other, at))
-    == range_list(0, ratios.size)
-      .count(other => is_outlier(ratios[other], q1, q3, trim) and precedes(ratios, m2, other, at))
+      .count(other => precedes(ratios, m2, trim, other, at))
+    == range_list(0, ratios.size).count(
+      other => is_outlier(ratios[other], q1, q3, trim) and precedes(ratios, m2, trim, other, at)
+    )
 }

@@ -58,9 +58,9 @@ test "the cap holds, however many ratios are beyond the limits" {
   expect trimmed_with_limits(List.filled(10, 300)) == [0, 1]
 }
 
-test "past the cap the farthest goes, whether it's beyond a fence or a limit" {
-  expect trimmed_with_limits([40, 100, 100, 100, 100, 100, 190]) == [6]
+test "past the cap, a ratio beyond a limit goes before one that's only beyond a fence" {
+  expect trimmed_with_limits([40, 100, 100, 100, 100, 100, 190]) == [0]
   expect trimmed_with_limits([150, 100, 100, 100, 100, 100, 40]) == [6]
-  expect trimmed_with_limits([160, 100, 100, 100, 100, 100, 40]) == [0]
+  expect trimmed_with_limits([160, 100, 100, 100, 100, 100, 40]) == [6]
   expect trimmed_with_limits([40, 100, 100, 100, 100, 100, 160]) == [0]
 }
