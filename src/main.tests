@@ -279,13 +279,6 @@ test "the limits trim in the level report too" with scenarios {
     == CommandResult { stdout }
 }
 
-test "the limits never take more than a fifth of a neighborhood" with scenarios {
-  input =
-    sales_at("2024-01-15", 100, [("A", [100, 100, 100, 900]), ("B", [300, 100, 100, 100, 400])])
-  expect run_tool("--date 2024-01-01 --limits 50,200 --trimmed", input)
-    == CommandResult { stdout: list_header + "b5,B,100,4.000000\n" }
-}
-
 test "a sale beyond the limits is trimmed before one that's farther from the median"
     with scenarios {
   input = sales_at("2024-01-15", 100_000, [("A", [40_000, 190_000] + List.filled(5, 100_000))])
@@ -304,6 +297,103 @@ test "the room that's left in the cap goes to the farthest, and in a tie the ear
   ])
   expect run_tool("--date 2024-01-01 --limits 50,200 --trimmed", input)
     == CommandResult { stdout: list_header + "a2,A,100000,1.900000\na4,A,100000,0.450000\n" }
+}
+
+// Both reports and the trimmed list are refused, naming just these lines.
+fn expect_beyond_limits(input: Str, line_numbers: [Int]) {
+  output = each("", "--level 30", "--trimmed")
+  stderr = line_numbers.map(number => "line {number}: beyond-limits\n").join("")
+  expect run_tool("--date 2024-01-01 --limits 50,200 {output}", input)
+    == CommandResult { exit_code: 1, stderr }
+}
+
+test "the limits never take more than a fifth of a neighborhood: the run is refused"
+    with scenarios {
+  input =
+    sales_at("2024-01-15", 100, [("A", [100, 100, 100, 900]), ("B", [300, 100, 100, 100, 400])])
+  expect_beyond_limits(input, [5, 6, 10])
+}
+
+test "a sale beyond the limits in a suppressed neighborhood can't ruin *" with scenarios {
+  input = header + """
+    a1,A,2024-01-15,100000,95000
+    a2,A,2024-01-15,100000,105000
+    a3,A,2024-01-15,100000,110000
+    a4,A,2024-01-15,100,250000
+    b1,B,2024-01-15,100000,90000
+    b2,B,2024-01-15,100000,95000
+    b3,B,2024-01-15,100000,100000
+    b4,B,2024-01-15,100000,105000
+    b5,B,2024-01-15,100000,110000
+
+    """
+  expect_beyond_limits(input, [5])
+}
+
+test "limits that don't suit a neighborhood can't make it pass" with scenarios {
+  input = sales_at("2024-01-15", 100_000, [
+    ("A", [17_000, 25_000, 27_000, 28_000, 29_000, 31_000, 32_000, 33_000, 35_000, 43_000]),
+  ])
+  expect_beyond_limits(input, [2, 3, 4, 5, 6, 7, 8, 9, 10, 11])
+}
+
+test "only neighborhoods past their cap have sales named, in input order" with scenarios {
+  input = header + """
+    z1,Z,2024-01-15,100,250000
+
+    b1,B,2024-01-15,100000,90000
+    b2,B,2024-01-15,100000,95000
+    b3,B,2024-01-15,100,250000
+    b4,B,2024-01-15,100000,105000
+    b5,B,2024-01-15,100000,110000
+    a1,A,2024-01-15,100000,40000
+    z2,Z,2024-01-15,100000,100000
+    z3,Z,2024-01-15,100000,100000
+    z4,Z,2024-01-15,100000,100000
+    z5,Z,2024-01-15,100000,100000
+    z6,Z,2024-01-15,100000,100000
+    z7,Z,2024-01-15,100000,100000
+    z8,Z,2024-01-15,100000,100000
+    z9,Z,2024-01-15,100,250000
+
+    """
+  expect_beyond_limits(input, [2, 9, 17])
+}
+
+test "ratios on the limits aren't refused, and nor are as many beyond them as the cap"
+    with scenarios {
+  input = sales_at("2024-01-15", 100_000, [
+    ("A", [50_000, 200_000]),
+    ("B", [40_000, 90_000, 95_000] + List.filled(4, 100_000) + [105_000, 110_000]),
+  ]) + "b10,B,2024-01-15,100,250000\n"
+  stdout = report_header + """
+    A,2,0,2,-,-,-,suppressed,suppressed
+    B,10,2,8,1.0000,3.75,1.000,low,neutral
+    *,12,2,10,1.0000,18.00,1.000,uneven,neutral
+
+    """
+  expect run_tool("--date 2024-01-01 --limits 50,200", input) == CommandResult { stdout }
+}
+
+test "with --trim none, the limits refuse nothing" with scenarios {
+  input = sales_at("2024-01-15", 100_000, [("A", [40_000, 100_000, 250_000])])
+  stdout = report_header + """
+    A,3,0,3,1.0000,70.00,1.000,uneven,neutral
+    *,3,0,3,1.0000,70.00,1.000,uneven,neutral
+
+    """
+  expect run_tool("--date 2024-01-01 --limits 50,200 --trim none --min 3", input)
+    == CommandResult { stdout }
+}
+
+test "a later bad line is reported in place of a sale beyond the limits" with scenarios {
+  input = header + """
+    a1,A,2024-01-15,100,250000
+    a2,A,2024-01-15,100000,100000
+    a3,A,2023-02-29,100000,100000
+
+    """
+  expect_failure(run_tool("--date 2024-01-01 --limits 50,200", input), 1, "line 4: bad-date\n")
 }
 
 test "bad input exits with 1" with scenarios {
