@@ -5,7 +5,7 @@ part proofs/study
 
 import ./sales { Sale }
 import ./summary { Valuation }
-import ./trimming { Trim, is_picked, trimmed_positions }
+import ./trimming { Trim, is_beyond_limits, is_picked, trimmed_positions }
 
 // A neighborhood, or the whole jurisdiction. `trimmed` holds positions in the list of all sales.
 pub data Area { name: Text, sale_count: Int, trimmed: List<Int>, used: List<Valuation> }
@@ -24,6 +24,15 @@ pub type Study {
 
   // However many outliers it has, a neighborhood keeps four fifths of its sales.
   claim every area in @neighborhoods { 5 * area.trimmed.size <= area.sale_count }
+
+  // P13. Every report is made from a Study, so no sale beyond the limits counts in its figures.
+  claim if @trim.t != 0 {
+    every area in @neighborhoods { uses_none_beyond_limits(area, @trim) }
+  }
+
+pub spec fn uses_none_beyond_limits(area: Area, trim: Trim) -> Bool {
+  every valuation in area.used { not is_beyond_limits(valuation.ratio, trim.limits) }
+}
 
 // The positions of a neighborhood's sales, in input order.
 pub spec fn members(sales: [Sale], name: [u8]) -> [Int] {
@@ -155,6 +164,9 @@ fn trim_neighborhood(name: Str, positions: [Int], sales: [Sale], trim: Trim) -> 
 // R8. Suppressed neighborhoods count too, and nothing is trimmed again.
 pub fn Study.jurisdiction(self) -> Area {
   claim result.name == "*" and is_jurisdiction(result, @sales, @trim)
+
+  // P13
+  claim if @trim.t != 0 { uses_none_beyond_limits(result, @trim) }
 
   // P5
   claim result.sale_count == result.trimmed.size + result.used.size
