@@ -166,9 +166,17 @@ pub spec fn relative_column(
   }
 }
 
+// Whether two inputs have the same sales in any order, and so perhaps on other lines.
+pub spec fn are_reordered(a: [Sale], b: [Sale]) -> Bool { is_permutation(entries(a), entries(b)) }
+
+// All that a report takes from each sale.
+spec fn entries(sales: [Sale]) -> [([u8], Valuation)] {
+  sales.map(sale => (sale.neighborhood.bytes, sale.valuation))
+}
+
 // P6
 pub proof fn order_is_ignored(a: Study, b: Study, minimum: Int, cod_limit: Int) {
-  require a.trim.t == 0, b.trim.t == 0, is_permutation(a.sales, b.sales)
+  require a.trim.t == 0, b.trim.t == 0, are_reordered(a.sales, b.sales)
   claim report_text(a, minimum, cod_limit) == report_text(b, minimum, cod_limit)
 
   same_neighborhood_lines(a, b, minimum, :measures(cod_limit))
@@ -177,7 +185,7 @@ pub proof fn order_is_ignored(a: Study, b: Study, minimum: Int, cod_limit: Int) 
 
 // P6, for the level report.
 pub proof fn levels_ignore_order(a: Study, b: Study, minimum: Int, standard: Standard) {
-  require a.trim.t == 0, b.trim.t == 0, is_permutation(a.sales, b.sales)
+  require a.trim.t == 0, b.trim.t == 0, are_reordered(a.sales, b.sales)
   claim level_report_text(a, minimum, standard) == level_report_text(b, minimum, standard)
 
   same_overall_median(a, b)

@@ -6,8 +6,8 @@ import ./fields { parse_amount, parse_date, parse_name }
 import ./ratios { Rate, StudyDate, adjust, months_between, ratio_of, round }
 import ./summary { Valuation }
 
-// The names are borrowed from the input.
-pub data Sale { id: Str, neighborhood: Str, valuation: Valuation }
+// The names are borrowed from the input. Lines are numbered from 1, and empty ones count.
+pub data Sale { line_number: Int, id: Str, neighborhood: Str, valuation: Valuation }
 
 // The cases are the header's names, in order.
 pub type Column = id | neighborhood | date | price | assessed
@@ -60,6 +60,10 @@ spec fn is_read_from(sale: Sale, line: [u8], valued: StudyDate, rate: Rate) -> B
     and sale.valuation.ratio == round(1_000_000 * sale.valuation.assessed, sale.valuation.adjusted)
 }
 
+spec fn is_on_its_line(sale: Sale, lines: [[u8]], valued: StudyDate, rate: Rate) -> Bool {
+  lines.get(sale.line_number - 1) is some(line) and is_read_from(sale, line, valued, rate)
+}
+
 spec fn unquoted(field: [u8]) -> [u8] {
   if field.size >= 2 and field.first() == '"' and field.last() == '"' {
     field[1..field.size - 1]
@@ -80,14 +84,19 @@ spec fn lines_of(text: [u8]) -> [[u8]] {
 // Returns the sales in input order, or fails with the first mistake.
 pub fn read(input: [u8], valued: StudyDate, rate: Rate) -> List<Sale> {
   // After the header, each line that isn't empty gives one sale, and no id is used twice.
-  spec written =
-    lines_of(input.strip_prefix(byte_order_mark) else input).filter(line => line.size > 0)
+  spec all_lines = lines_of(input.strip_prefix(byte_order_mark) else input)
+  spec written = all_lines.filter(line => line.size > 0)
   claim if succeeds {
     result.size == written.size - 1
       and every at, sale in result { is_read_from(sale, written[at + 1], valued, rate) }
   }
 
   claim if succeeds { result.all_distinct(sale => sale.id) }
+
+  // A sale's line number leads to the line that it was read from.
+  claim if succeeds {
+    every sale in result { is_on_its_line(sale, all_lines, valued, rate) }
+  }
 
   var sales = List<Sale>(), ids = Set<Str>(), has_header = false
   lines = split_lines(input.strip_prefix(byte_order_mark) else input)
@@ -96,6 +105,7 @@ pub fn read(input: [u8], valued: StudyDate, rate: Rate) -> List<Sale> {
 
     invariant done.size == sales.size + Int(has_header) and (has_header or sales.size == 0)
     invariant every at, each_sale in sales { is_read_from(each_sale, done[at + 1], valued, rate) }
+    invariant every each_sale in sales { is_on_its_line(each_sale, lines, valued, rate) }
     invariant sales.all_distinct(each_sale => each_sale.id)
       and every each_sale in sales { ids.has(each_sale.id) }
 
@@ -106,7 +116,11 @@ pub fn read(input: [u8], valued: StudyDate, rate: Rate) -> List<Sale> {
       continue
     }
 
-    sale = parse_sale(line, ids, valued, rate) catch e { fail InputError.bad_sale(index + 1, e) }
+    line_number = index + 1
+    sale = parse_sale(line, line_number, ids, valued, rate) catch e {
+      fail InputError.bad_sale(line_number, e)
+    }
+
     ids.add(sale.id)
     sales.push(sale)
   }
@@ -150,9 +164,17 @@ fn is_header(line: [u8]) -> Bool {
 }
 
 // The checks are in the order in which SPEC.md reports their failures.
-fn parse_sale(line: [u8], earlier_ids: Set<Str>, valued: StudyDate, rate: Rate) -> Sale {
+fn parse_sale(
+  line: [u8],
+  line_number: Int,
+  earlier_ids: Set<Str>,
+  valued: StudyDate,
+  rate: Rate,
+) -> Sale {
   claim if succeeds {
-    is_read_from(result, line, valued, rate) and not earlier_ids.has(result.id)
+    is_read_from(result, line, valued, rate)
+      and result.line_number == line_number
+      and not earlier_ids.has(result.id)
   }
 
   some([id_field, neighborhood_field, date_field, price_field, assessed_field]) =
@@ -168,7 +190,7 @@ fn parse_sale(line: [u8], earlier_ids: Set<Str>, valued: StudyDate, rate: Rate) 
 
   adjusted = adjust(price, rate, months_between(sold, valued)) else fail SaleError.bad_adjusted
   ratio = ratio_of(assessed, adjusted) else fail SaleError.bad_ratio
-  Sale { id, neighborhood, valuation: Valuation { adjusted, assessed, ratio } }
+  Sale { line_number, id, neighborhood, valuation: Valuation { adjusted, assessed, ratio } }
 }
 
 fn field_error(column: Column, field: [u8]) -> SaleError {

@@ -15,6 +15,12 @@ test "sales are adjusted, and kept in input order" {
   expect outcome(header) == ""
 }
 
+test "a sale keeps its line's number, in which empty lines count" {
+  valued = parse_date("2024-01-01") else panic("the date is real")
+  input = "\n{header}\na,N,2024-01-01,2,1\n\r\n\nb,N,2024-01-01,2,1"
+  expect read(input, valued, 0).map(sale => sale.line_number) == [3, 6]
+}
+
 test "an id is only repeated by the same id, and not by a neighborhood or the header" {
   expect outcome("{header}\nid,7,2024-01-01,2,1\n7,id,2024-01-01,2,1\n07,07,2024-01-01,2,1")
     == "id 7 2 500000; 7 id 2 500000; 07 07 2 500000"

@@ -1,5 +1,6 @@
 fn sales_in(neighborhood: Str, ratios: [Int]) -> List<Sale> {
   ratios.map(ratio => Sale {
+    line_number: 2,
     id: "any",
     neighborhood,
     valuation: Valuation { adjusted: 1_000_000, assessed: ratio, ratio },

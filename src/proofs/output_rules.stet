@@ -2,7 +2,7 @@
 part of output_rules
 
 proof fn same_neighborhood_lines(a: Study, b: Study, minimum: Int, columns: Columns) {
-  require a.trim.t == 0, b.trim.t == 0, is_permutation(a.sales, b.sales)
+  require a.trim.t == 0, b.trim.t == 0, are_reordered(a.sales, b.sales)
   claim neighborhood_lines(a.neighborhoods, a, minimum, columns)
     == neighborhood_lines(b.neighborhoods, b, minimum, columns)
 
@@ -26,13 +26,15 @@ proof fn same_neighborhood_lines(a: Study, b: Study, minimum: Int, columns: Colu
 }
 
 proof fn same_overall_median(a: Study, b: Study) {
-  require a.trim.t == 0, b.trim.t == 0, is_permutation(a.sales, b.sales)
+  require a.trim.t == 0, b.trim.t == 0, are_reordered(a.sales, b.sales)
   claim overall_median(a) == overall_median(b)
 
   all_are_used(a.sales, a.trim, range_list(0, a.sales.size))
   all_are_used(b.sales, b.trim, range_list(0, b.sales.size))
-  prove valuations_at(a.sales, range_list(0, a.sales.size)) == a.sales.map(sale => sale.valuation)
-  prove valuations_at(b.sales, range_list(0, b.sales.size)) == b.sales.map(sale => sale.valuation)
+  prove valuations_at(a.sales, range_list(0, a.sales.size))
+    == entries(a.sales).map(entry => entry.1)
+  prove valuations_at(b.sales, range_list(0, b.sales.size))
+    == entries(b.sales).map(entry => entry.1)
   figures_ignore_order(
     used_among(a.sales, a.trim, range_list(0, a.sales.size)),
     used_among(b.sales, b.trim, range_list(0, b.sales.size)),
@@ -40,7 +42,7 @@ proof fn same_overall_median(a: Study, b: Study) {
 }
 
 proof fn same_names(a: Study, b: Study) {
-  require is_permutation(a.sales, b.sales)
+  require are_reordered(a.sales, b.sales)
   claim a.neighborhoods.size == b.neighborhoods.size
   claim every at, area in a.neighborhoods { area.name == b.neighborhoods[at].name }
 
@@ -54,14 +56,26 @@ proof fn same_names(a: Study, b: Study) {
 }
 
 proof fn names_are_among(a: Study, b: Study) {
-  require is_permutation(a.sales, b.sales)
+  require are_reordered(a.sales, b.sales)
   claim every area in a.neighborhoods { b.neighborhoods.map(other => other.name).has(area.name) }
+
+  prove every area in a.neighborhoods {
+    any entry in entries(a.sales) { entry.0 == area.name.bytes }
+  }
+
+  prove every area in a.neighborhoods {
+    any entry in entries(b.sales) { entry.0 == area.name.bytes }
+  }
+
+  prove every area in a.neighborhoods {
+    any sale in b.sales { sale.neighborhood.bytes == area.name.bytes }
+  }
 
   prove every area in a.neighborhoods { b.neighborhoods.map(other => other.name).has(area.name) }
 }
 
 proof fn same_neighborhood_line(a: Study, b: Study, name: [u8], minimum: Int, columns: Columns) {
-  require a.trim.t == 0, b.trim.t == 0, is_permutation(a.sales, b.sales)
+  require a.trim.t == 0, b.trim.t == 0, are_reordered(a.sales, b.sales)
   claim line_about(name, members(a.sales, name), a, minimum, columns)
     == line_about(name, members(b.sales, name), b, minimum, columns)
 
@@ -72,23 +86,25 @@ proof fn same_neighborhood_line(a: Study, b: Study, name: [u8], minimum: Int, co
 
 proof fn valuations_of_members(sales: [Sale], name: [u8]) {
   claim valuations_at(sales, members(sales, name))
-    == sales.filter(sale => sale.neighborhood.bytes == name).map(sale => sale.valuation)
+    == entries(sales).filter(entry => entry.0 == name).map(entry => entry.1)
 
   prove every n in 0..=sales.size {
     range_list(0, n)
         .filter(at => sales[at].neighborhood.bytes == name)
         .map(at => sales[at].valuation)
-      == sales[..n].filter(sale => sale.neighborhood.bytes == name).map(sale => sale.valuation)
+      == entries(sales)[..n].filter(entry => entry.0 == name).map(entry => entry.1)
   }
 }
 
 proof fn same_jurisdiction_line(a: Study, b: Study, minimum: Int, columns: Columns) {
-  require a.trim.t == 0, b.trim.t == 0, is_permutation(a.sales, b.sales)
+  require a.trim.t == 0, b.trim.t == 0, are_reordered(a.sales, b.sales)
   claim line_about("*", range_list(0, a.sales.size), a, minimum, columns)
     == line_about("*", range_list(0, b.sales.size), b, minimum, columns)
 
-  prove valuations_at(a.sales, range_list(0, a.sales.size)) == a.sales.map(sale => sale.valuation)
-  prove valuations_at(b.sales, range_list(0, b.sales.size)) == b.sales.map(sale => sale.valuation)
+  prove valuations_at(a.sales, range_list(0, a.sales.size))
+    == entries(a.sales).map(entry => entry.1)
+  prove valuations_at(b.sales, range_list(0, b.sales.size))
+    == entries(b.sales).map(entry => entry.1)
 
   same_line("*", a, range_list(0, a.sales.size), b, range_list(0, b.sales.size), minimum, columns)
 }
