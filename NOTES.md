@@ -1,7 +1,7 @@
 # Notes
 
 ## Open questions
-- **Should `--limits` be able to trim more than a fifth of a neighborhood?** Its ticket says that a sale beyond the limits "is an outlier too" and "is trimmed", but doesn't mention the cap, which must always hold (rule 1). The program keeps the cap, so such a sale stays in the figures, those of `*` too, and off the trimmed list, when the cap has no room for it. With `--limits 50,200`, a ratio of 2500 is trimmed beside four ordinary sales, but stays beside three. Of two such ratios among nine sales, one stays.
+None.
 
 ## Rules that must always hold
 1. Only outliers are trimmed, first those beyond the limits and then the farthest, and a neighborhood never loses more than a fifth of its sales (P1). That goes for the outliers of `--limits` too (R18).
@@ -15,6 +15,9 @@
 9. A line is called low, high, below or above only when its whole printed interval lies on that side of the band (P9).
 10. A factor is printed exactly on the low and high lines, over 1 if low and under 1 if high (P10).
 11. A sale that the limits trim counts as trimmed in both reports, is in no median or other figure, and is in the trimmed list once (P11).
+12. With trimming on, no sale beyond the limits counts in a report's figures (P13).
+13. A run fails with `beyond-limits` only if some neighborhood has more such sales than its cap, and removing the named lines always cures it (P14).
+14. Without `--limits`, or with `--trim none`, the limits trim and refuse nothing (P12).
 
 ## Other rules
 - A CR is part of a line's end only before an LF. One at the very end of the input stays in the last field, which is then malformed.

@@ -7,8 +7,8 @@ import system
 import ./options { Options }
 import ./output
 import ./output_rules { level_report_text, report_text, trimmed_list_text }
-import ./sales
-import ./study { Study }
+import ./sales { InputError }
+import ./study { BeyondLimits, Study }
 
 // Reads FILE, or standard input if there's none. Fails if a file changes meanwhile, since its bytes
 // could then be part old and part new. `io.read` would take a longer replacement for an append.
@@ -25,7 +25,9 @@ fn read_input(path: Path?) -> List<u8> {
 }
 
 fn run_study(input: [u8], chosen: Options) -> Text {
-  claim succeeds == (sales.read(input, chosen.date, chosen.rate) succeeds)
+  claim succeeds
+    == (sales.read(input, chosen.date, chosen.rate) returns found
+      and Study(found, chosen.trim) succeeds)
   claim if sales.read(input, chosen.date, chosen.rate) returns found {
     if Study(found, chosen.trim) returns expected {
       succeeds and match chosen.output {
@@ -69,7 +71,16 @@ fn main() -> u8 {
   // All of the input is read first, since a failure to read it comes before any bad line.
   input = read_input(chosen.file) catch e { return report_failure(3, "unreadable: {e}") }
 
-  text = run_study(input, chosen) catch e { return report_failure(1, e.message()) }
+  text = run_study(input, chosen) catch e {
+    match e {
+      InputError(error) => return report_failure(1, error.message())
+      BeyondLimits(refusal) => {
+        io.print_error(refusal.message())  // Only this failure has several lines.
+        return 1
+      }
+    }
+  }
+
   io.write_stdout(text) catch e { return report_failure(3, "unwritable: {e}") }
   0
 }

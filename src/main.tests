@@ -20,7 +20,8 @@ fn run_tool(arguments: Str, input: [u8]) -> CommandResult {
   outcome
 }
 
-// Every failure is one line on standard error, and nothing on standard output (P7).
+// Every failure but beyond-limits is one line on standard error, and nothing on standard output
+// (P7).
 fn expect_failure(outcome: CommandResult, exit_code: Int, code: Str) {
   expect outcome.exit_code == exit_code and outcome.stdout == ""
   expect outcome.stderr.starts_with(code)
@@ -557,9 +558,16 @@ fn expect_as_modeled(sample: Sample) {
   listed = run_tool("{sample.arguments} --trimmed", sample.input)
   judged = run_tool("{sample.arguments} {arguments_of(sample.law)}", sample.input)
   report = model.report(sample.input, sample.choices) catch failure {
-    expect_failure(reported, 1, failure.start)
     expect listed == reported and judged == reported
-    return
+    named = samples.beyond_limits_in(failure.start)
+    if named.is_empty() { return expect_failure(reported, 1, failure.start) }
+
+    expect reported == CommandResult { exit_code: 1, stderr: failure.start }
+
+    // P14. Removing the named lines cures it.
+    cured = samples.without_lines(sample, named)
+    expect run_tool(cured.arguments, cured.input).exit_code == 0
+    return expect_as_modeled(cured)
   }
 
   expect reported == CommandResult { stdout: report }
@@ -582,6 +590,7 @@ test "runs with limits match the model's" (seed: u64) with scenarios {
 
 test "runs near the limits match the model's" (seed: u64) with scenarios {
   expect_as_modeled(samples.draw_near_limits(seed))
+  expect_as_modeled(samples.draw_within_caps(seed))
 }
 
 test "runs with odd or bad lines match the model's" (seed: u64) with scenarios {
@@ -593,6 +602,7 @@ test "so do the samples that are known to reach the rare cases" with scenarios {
   expect_as_modeled(samples.draw(seed))
   expect_as_modeled(samples.draw_near_law(seed))
   expect_as_modeled(samples.draw_near_limits(seed))
+  expect_as_modeled(samples.draw_within_caps(seed))
 }
 
 test "and those that are known to reach every failure" with scenarios {

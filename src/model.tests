@@ -1,4 +1,4 @@
-// A slow, plain version of the input's format and R1 to R18, written from SPEC.md's words. It calls
+// A slow, plain version of the input's format and R1 to R19, written from SPEC.md's words. It calls
 // none of the program, and none of the library's readers of dates and numbers.
 import big { Integer }
 
@@ -18,7 +18,7 @@ pub data Choices {
 // The values of --level, --tolerance and --confidence.
 pub data Law { n: Int, t: Int, confidence: Int }
 
-// How the line on standard error starts, for input that's refused. A sale's is the whole line.
+// How standard error starts, for input that's refused. Where it names sales, this is all of it.
 pub data Failure { start: Text }
 
 fn bad_line(line: Int, code: Str) -> Failure { Failure { start: "line {line}: {code}\n" } }
@@ -138,7 +138,17 @@ fn read(input: [u8], choices: Choices) -> List<Measured> {
     sales.push(measure(line, row, choices))
   }
 
+  beyond = sales.filter(sale => is_beyond_limits(sale, choices))
+  named = beyond.filter(sale => count_neighbors(sale, beyond) > count_neighbors(sale, sales) / 5)
+  if choices.t != 0 and named.size > 0 {
+    fail Failure { start: named.map(sale => bad_line(sale.line, "beyond-limits").start).join("") }
+  }
+
   sales
+}
+
+fn count_neighbors(sale: Measured, among: [Measured]) -> Int {
+  among.count(other => other.row.neighborhood == sale.row.neighborhood)
 }
 
 fn m2(sales: [Measured]) -> i128 {

@@ -228,10 +228,48 @@ pub fn draw_near_limits(seed: u64) -> Sample {
   Sample { ..sample, input: input_of(rows).into_bytes() }
 }
 
-test "in most of the known samples near the limits, the limits change what's trimmed" {
+// The same, less one refused sale at a time until it's accepted. That leaves many caps just full.
+pub fn draw_within_caps(seed: u64) -> Sample {
+  var sample = draw_near_limits(seed)
+  while named_lines(sample).first() is some(number) { sample = without_lines(sample, [number]) }
+  sample
+}
+
+fn named_lines(sample: Sample) -> List<Int> {
+  _ = model.trimmed_list(sample.input, sample.choices) catch failure {
+    return beyond_limits_in(failure.start)
+  }
+
+  []
+}
+
+// The line numbers that a message refuses as beyond the limits.
+pub fn beyond_limits_in(message: Str) -> List<Int> {
+  message.lines().filter_map(
+    line => (try (try line.strip_prefix("line ")).strip_suffix(": beyond-limits")).to_int()
+  )
+}
+
+pub fn without_lines(sample: Sample, numbers: [Int]) -> Sample {
+  var kept = List<[u8]>()
+  for index, line in sample.input.split('\n').list() {
+    if not numbers.has(index + 1) { kept.push(line) }
+  }
+
+  Sample { ..sample, input: kept.join("\n") }
+}
+
+test "with trimming on, most of the known samples near the limits are refused" {
+  trimming = List
+    .filled_by(known_count, seed => draw_near_limits(u64(seed)))
+    .filter(sample => sample.choices.t != 0)
+  expect trimming.count(sample => named_lines(sample).size > 0) > trimming.size / 2
+}
+
+test "in most of the known samples within the caps, the limits change what's trimmed" {
   var changed = 0
   for seed in 0..known_count {
-    sample = draw_near_limits(u64(seed))
+    sample = draw_within_caps(u64(seed))
     without = model.trimmed_list(sample.input, model.Choices { ..sample.choices, limits: none })
     if model.trimmed_list(sample.input, sample.choices) != without { changed += 1 }
   }

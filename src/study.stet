@@ -1,11 +1,14 @@
-// Sorts the sales into neighborhoods, and each one's into trimmed and used (R5 and R8).
+// Sorts the sales into neighborhoods, and each one's into trimmed and used (R5, R8 and R19).
 must not panic
 
 part proofs/study
 
 import ./sales { Sale }
 import ./summary { Valuation }
-import ./trimming { Trim, is_beyond_limits, is_picked, trimmed_positions }
+import ./trimming {
+  Trim, exceeds_cap, has_too_many_beyond, is_believable, is_beyond_limits, is_picked,
+  trimmed_positions,
+}
 
 // A neighborhood, or the whole jurisdiction. `trimmed` holds positions in the list of all sales.
 pub data Area { name: Text, sale_count: Int, trimmed: List<Int>, used: List<Valuation> }
@@ -29,6 +32,27 @@ pub type Study {
   claim if @trim.t != 0 {
     every area in @neighborhoods { uses_none_beyond_limits(area, @trim) }
   }
+
+// R19. The lines of the sales that get a study refused, in input order.
+pub data BeyondLimits { line_numbers: List<Int> }
+
+pub fn BeyondLimits.message(self) -> Text {
+  @line_numbers.map(number => "line {number}: beyond-limits").join("\n")
+}
+
+spec fn ratios_in(sales: [Sale], name: [u8]) -> [Int] {
+  sales.filter(sale => sale.neighborhood.bytes == name).map(sale => sale.valuation.ratio)
+}
+
+// R19. Whether a sale is beyond the limits, in a neighborhood that has too many like it.
+pub spec fn is_refused(sale: Sale, sales: [Sale], trim: Trim) -> Bool {
+  is_beyond_limits(sale.valuation.ratio, trim.limits)
+    and has_too_many_beyond(ratios_in(sales, sale.neighborhood.bytes), trim)
+}
+
+pub spec fn refused_lines(sales: [Sale], trim: Trim) -> [Int] {
+  sales.filter(sale => is_refused(sale, sales, trim)).map(sale => sale.line_number)
+}
 
 pub spec fn uses_none_beyond_limits(area: Area, trim: Trim) -> Bool {
   every valuation in area.used { not is_beyond_limits(valuation.ratio, trim.limits) }
@@ -96,9 +120,19 @@ pub spec fn is_jurisdiction(area: Area, sales: [Sale], trim: Trim) -> Bool {
 }
 
 pub fn Study.new(sales: [Sale], trim: Trim) -> Study {
-  claim result.sales == sales and result.trim == trim
+  claim if succeeds { result.sales == sales and result.trim == trim }
+
+  // P14
+  claim fails == any sale in sales { is_refused(sale, sales, trim) }
+  claim if fails BeyondLimits(refusal) { refusal.line_numbers == refused_lines(sales, trim) }
+
+  // P12
+  claim if trim.t == 0 or trim.limits is none { succeeds }
 
   groups = group_positions(sales)
+  line_numbers = lines_to_refuse(groups, sales, trim)
+  if line_numbers.size > 0 { fail BeyondLimits { line_numbers } }
+
   var areas = groups.map((name, positions) => trim_neighborhood(name, positions, sales, trim))
   prove every index, entry in groups.entry_list() {
     areas[index].name == entry.key and is_neighborhood(areas[index], sales, trim)
@@ -132,6 +166,26 @@ fn group_positions(sales: [Sale]) -> Map<Str, List<Int>> {
   }
 
   groups
+}
+
+fn lines_to_refuse(groups: Map<Str, List<Int>>, sales: [Sale], trim: Trim) -> List<Int> {
+  proved require every sale in sales { groups.has(sale.neighborhood) }
+  proved require every name, positions in groups { positions == members(sales, name.bytes) }
+  claim result == refused_lines(sales, trim)
+
+  if trim.limits is none { return [] }
+
+  var past_cap = Set<Str>()
+  for name, positions in groups {
+    if exceeds_cap(positions.map(at => sales[at].valuation.ratio), trim) { past_cap.add(name) }
+  }
+
+  sales
+    .filter(
+      sale => not is_believable(sale.valuation.ratio, trim.limits)
+        and past_cap.has(sale.neighborhood)
+    )
+    .map(sale => sale.line_number)
 }
 
 fn trim_neighborhood(name: Str, positions: [Int], sales: [Sale], trim: Trim) -> Area {

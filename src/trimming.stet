@@ -1,4 +1,4 @@
-// Which of a neighborhood's sales are trimmed as outliers (R5 to R7, and R18).
+// Which of a neighborhood's sales are trimmed as outliers (R5 to R7, R18 and R19).
 must not panic
 
 import ./median { DoubledMedian, doubled_distance, doubled_median, gap, m2_of }
@@ -30,6 +30,11 @@ pub spec fn is_beyond_fences(r: Int, q1: Int, q3: Int, t: Int) -> Bool {
 // R18
 pub spec fn is_beyond_limits(r: Int, limits: Limits?) -> Bool {
   limits is some(given) and (r < 10_000 * given.low or r > 10_000 * given.high)
+}
+
+// R19
+pub spec fn has_too_many_beyond(ratios: [Int], trim: Trim) -> Bool {
+  trim.t != 0 and ratios.count(r => is_beyond_limits(r, trim.limits)) > ratios.size / 5
 }
 
 pub spec fn is_outlier(r: Int, q1: Int, q3: Int, trim: Trim) -> Bool {
@@ -144,6 +149,13 @@ pub fn trimmed_positions(ratios: [Ratio], trim: Trim) -> List<Int> {
   ranked
 }
 
+// R19. Whether more of a neighborhood's ratios are beyond the limits than may be trimmed.
+pub fn exceeds_cap(ratios: [Ratio], trim: Trim) -> Bool {
+  claim result == has_too_many_beyond(ratios, trim)
+
+  trim.t != 0 and ratios.count(ratio => not is_believable(ratio, trim.limits)) > ratios.size / 5
+}
+
 fn quadrupled_quartile(ascending: [Ratio], quarter: Int) -> Int {
   require ascending.size >= 5, quarter == 1 or quarter == 3
   claim result == q(ascending, quarter)
@@ -171,7 +183,7 @@ fn outlier_positions(ratios: [Ratio], q1: Int, q3: Int, trim: Trim) -> List<Int>
   positions
 }
 
-fn is_believable(ratio: Ratio, limits: Limits?) -> Bool {
+pub fn is_believable(ratio: Ratio, limits: Limits?) -> Bool {
   claim result == not is_beyond_limits(ratio, limits)
 
   given = limits else return true

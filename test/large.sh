@@ -43,15 +43,25 @@ awk -F, 'BEGIN { print "id,neighborhood,adjusted,ratio" } $5 == "1" { print $1 "
 "$PROGRAM" --date 2024-01-01 --trimmed < sales.csv > out
 cmp expected out
 
-# The fences trim none of the ranked ratios, but over nine tenths are beyond these limits. Only a
-# fifth go: the 110000 at each end, less the 20000 lowest, which are inside the limits.
-awk -F, 'NR == 1 || ($5 > 20000 && $5 <= 110000) || $5 > 890000 { print $1 }' \
-  ranked.csv > expected
-"$PROGRAM" --date 2024-01-01 --limits 0,200 --trimmed ranked.csv > out
+# Nearly all of the ranked ratios are beyond these limits, and each such line is named.
+awk -F, 'NR > 1 && $5 > 20000 { print "line " NR ": beyond-limits" }' ranked.csv > expected
+for output in '' '--level 100' --trimmed; do
+  code=0
+  "$PROGRAM" --date 2024-01-01 --limits 0,200 $output ranked.csv > out 2> err || code=$?
+  [ "$code" = 1 ]
+  [ ! -s out ]
+  cmp expected err
+done
+
+# At a hundred times the price, the 99999 lowest and the 100000 highest are beyond these limits,
+# though not the fences. The cap has room for them all.
+sed 's/,10000,/,1000000,/' ranked.csv > scaled.csv
+awk -F, 'NR == 1 || $5 < 100000 || $5 > 900000 { print $1 }' scaled.csv > expected
+"$PROGRAM" --date 2024-01-01 --limits 10,90 --trimmed scaled.csv > out
 cut -d, -f1 out | cmp expected -
 for output in '' '--level 100'; do
-  "$PROGRAM" --date 2024-01-01 --limits 0,200 $output ranked.csv > out
-  [ "$(tail -n 1 out | cut -d, -f1-5)" = '*,1000000,200000,800000,49.0001' ]
+  "$PROGRAM" --date 2024-01-01 --limits 10,90 $output scaled.csv > out
+  [ "$(tail -n 1 out | cut -d, -f1-5)" = '*,1000000,199999,800001,0.5000' ]
 done
 
 # The number of neighborhoods has no limit. Here each sale has its own.
