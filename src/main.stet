@@ -8,7 +8,7 @@ import ./options { Options }
 import ./output
 import ./output_rules { level_report_text, report_text, trimmed_list_text }
 import ./sales { InputError }
-import ./study { BeyondLimits, Study }
+import ./study { BeyondLimits, Study, refused_lines }
 
 // Reads FILE, or standard input if there's none. Fails if a file changes meanwhile, since its bytes
 // could then be part old and part new. `io.read` would take a longer replacement for an append.
@@ -36,6 +36,11 @@ fn run_study(input: [u8], chosen: Options) -> Text {
         :level_report(standard) => result == level_report_text(expected, chosen.minimum, standard)
       }
     }
+  }
+
+  claim if fails BeyondLimits(refusal) {
+    sales.read(input, chosen.date, chosen.rate) returns found
+      and refusal.line_numbers == refused_lines(found, chosen.trim)
   }
 
   all_sales = sales.read(input, chosen.date, chosen.rate)

@@ -139,12 +139,33 @@ pub fn Study.new(sales: [Sale], trim: Trim) -> Study {
   }
 
   prove areas.all_distinct(area => area.name)
+  prove every sale in sales { not is_refused(sale, sales, trim) }
+  prove every area in areas {
+    not has_too_many_beyond(ratios_in(sales, area.name.bytes), trim)
+  } by {
+    some_are_refused(sales, trim, area.name.bytes)
+  }
+
+  prove if trim.t != 0 {
+    every area in areas { uses_none_beyond_limits(area, trim) }
+  }
+
   prove every sale in sales {
     any area in areas { area.name == sale.neighborhood }
   }
 
   areas.sort_by(area => area.name[..])
   Study { sales, trim, neighborhoods: areas }
+}
+
+// P14. Without the sales that it names, a refused study is accepted.
+pub proof fn removing_cures(sales: [Sale], trim: Trim) {
+  spec rest = sales.filter(sale => not is_refused(sale, sales, trim))
+  claim every sale in rest { not is_refused(sale, rest, trim) }
+
+  prove every sale in rest { not is_refused(sale, rest, trim) } by {
+    untouched_if_within_cap(sales, trim, sale.neighborhood.bytes)
+  }
 }
 
 fn group_positions(sales: [Sale]) -> Map<Str, List<Int>> {
@@ -177,7 +198,18 @@ fn lines_to_refuse(groups: Map<Str, List<Int>>, sales: [Sale], trim: Trim) -> Li
 
   var past_cap = Set<Str>()
   for name, positions in groups {
+    invariant every other, _ in groups {
+      past_cap.has(other)
+        == (not _rest.has(other) and has_too_many_beyond(ratios_in(sales, other.bytes), trim))
+    }
+
+    proof ratios_of_members(sales, name.bytes)
     if exceeds_cap(positions.map(at => sales[at].valuation.ratio), trim) { past_cap.add(name) }
+  }
+
+  prove every sale in sales {
+    past_cap.has(sale.neighborhood)
+      == has_too_many_beyond(ratios_in(sales, sale.neighborhood.bytes), trim)
   }
 
   sales
@@ -193,7 +225,11 @@ fn trim_neighborhood(name: Str, positions: [Int], sales: [Sale], trim: Trim) -> 
   claim result.name == name and is_neighborhood(result, sales, trim)
   claim result.sale_count == result.trimmed.size + result.used.size
   claim 5 * result.trimmed.size <= result.sale_count
+  claim if trim.t != 0 and not has_too_many_beyond(ratios_in(sales, name.bytes), trim) {
+    uses_none_beyond_limits(result, trim)
+  }
 
+  proof ratios_of_members(sales, name.bytes)
   valuations = positions.map(at => sales[at].valuation)
   picked = trimmed_positions(valuations.map(valuation => valuation.ratio), trim)
   outliers = Set.of(picked)

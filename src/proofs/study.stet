@@ -1,4 +1,4 @@
-// Why pooling the neighborhoods neither loses a sale nor counts one twice.
+// Why pooling the neighborhoods neither loses a sale nor counts one twice, and what R19 needs.
 part of study
 
 spec fn is_in_one_of(areas: [Area], sales: [Sale], at: Int) -> Bool {
@@ -102,4 +102,35 @@ proof fn counts_add_up(areas: [Area]) {
   require every area in areas { area.sale_count == area.trimmed.size + area.used.size }
   claim areas.sum(area => area.sale_count)
     == areas.flat_map(area => area.trimmed).size + areas.flat_map(area => area.used).size
+}
+
+proof fn ratios_of_members(sales: [Sale], name: [u8]) {
+  claim members(sales, name).map(at => sales[at].valuation.ratio) == ratios_in(sales, name)
+
+  prove every n in 0..=sales.size {
+    range_list(0, n)
+        .filter(at => sales[at].neighborhood.bytes == name)
+        .map(at => sales[at].valuation.ratio)
+      == ratios_in(sales[..n], name)
+  }
+}
+
+proof fn some_are_refused(sales: [Sale], trim: Trim, name: [u8]) {
+  claim if has_too_many_beyond(ratios_in(sales, name), trim) {
+    any sale in sales { is_refused(sale, sales, trim) }
+  }
+}
+
+proof fn untouched_if_within_cap(sales: [Sale], trim: Trim, name: [u8]) {
+  claim if not has_too_many_beyond(ratios_in(sales, name), trim) {
+    ratios_in(sales.filter(sale => not is_refused(sale, sales, trim)), name)
+      == ratios_in(sales, name)
+  }
+
+  prove if not has_too_many_beyond(ratios_in(sales, name), trim) {
+    every n in 0..=sales.size {
+      ratios_in(sales[..n].filter(sale => not is_refused(sale, sales, trim)), name)
+        == ratios_in(sales[..n], name)
+    }
+  }
 }
