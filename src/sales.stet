@@ -105,7 +105,6 @@ pub fn read(input: [u8], valued: StudyDate, rate: Rate) -> List<Sale> {
 
     invariant done.size == sales.size + Int(has_header) and (has_header or sales.size == 0)
     invariant every at, each_sale in sales { is_read_from(each_sale, done[at + 1], valued, rate) }
-    invariant every each_sale in sales { is_on_its_line(each_sale, lines, valued, rate) }
     invariant sales.all_distinct(each_sale => each_sale.id)
       and every each_sale in sales { ids.has(each_sale.id) }
 

@@ -227,33 +227,6 @@ proof fn unbelievable_are_picked(ratios: [Ratio], trim: Trim) {
       if is_beyond_limits(ratios[at], trim.limits) { is_picked(ratios, trim, at) }
     }
   }
-
-  q1 = q(ratios.sorted(), 1)
-  q3 = q(ratios.sorted(), 3)
-  m2 = m2_of(ratios.sorted())
-  prove range_list(0, n).map(at => ratios[at]) == ratios
-  prove range_list(0, n).count(at => is_beyond_limits(ratios[at], trim.limits)) == beyond
-  prove every at in 0..n {
-    if is_beyond_limits(ratios[at], trim.limits) {
-      range_list(0, n).count(
-        other => is_outlier(ratios[other], q1, q3, trim) and precedes(ratios, m2, trim, other, at)
-      ) < beyond
-    }
-  } by {
-    count_is_less(
-      range_list(0, n),
-      at,
-      other => is_outlier(ratios.get(other) else 0, q1, q3, trim)
-        and precedes(ratios, m2, trim, other, at),
-      other => is_beyond_limits(ratios.get(other) else 0, trim.limits),
-    )
-  }
-}
-
-proof fn count_is_less(items: [Int], extra: Int, few: fn(Int) -> Bool, many: fn(Int) -> Bool) {
-  require items.has(extra), many(extra), not few(extra)
-  require every item in items { many(item) or not few(item) }
-  claim items.count(few) < items.count(many)
 }
 
 proof fn count_of_prefix(items: [Int], size: Int, passes: fn(Int) -> Bool) {

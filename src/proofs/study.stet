@@ -93,9 +93,7 @@ proof fn pools_in_any_order(areas: [Area], sales: [Sale], trim: Trim, a: [Int], 
   require pools(areas, sales, trim, a), is_permutation(a, b)
   claim pools(areas, sales, trim, b)
 
-  prove is_permutation(used_among(sales, trim, a), used_among(sales, trim, b)) by {
-    permutation_filter(a, b, at => not is_trimmed(sales, trim, at))
-  }
+  prove is_permutation(used_among(sales, trim, a), used_among(sales, trim, b))
 }
 
 proof fn counts_add_up(areas: [Area]) {
