@@ -25,6 +25,6 @@ None.
 - An option that's repeated is a `bad-option` even if its second value is missing or malformed.
 - `--`, `--help` and `--min=3` are unknown options. An empty argument is a FILE, which is `unreadable`.
 - A failure's line on standard error starts with its code, and then explains it. A sale's is exactly `line N: CODE`.
-- A file counts as changed during the read if its size or modification time changes, whether it's FILE or comes by `< file`. One that's replaced by a rename is read as it was. A change isn't noticed on standard input that another program has partly read, or that's open for writing too.
+- A file that's replaced by a rename during the read is read as it was.
 - A pipe that closes before the output is written is `unwritable`, with exit 3.
 - `--trimmed` lists the trimmed sales of suppressed neighborhoods too, so `--min` and `--cod` don't affect it.

@@ -10,8 +10,9 @@ import ./output_rules { level_report_text, report_text, trimmed_list_text }
 import ./sales { InputError }
 import ./study { BeyondLimits, Study, refused_lines }
 
-// Reads FILE, or standard input if there's none. Fails if a file changes meanwhile, since its bytes
-// could then be part old and part new. `io.read` would take a longer replacement for an append.
+// Reads FILE, or standard input if there's none. Fails if a file's size or modification time
+// changes meanwhile, since its bytes could then be part old and part new. `io.read` would take a
+// longer replacement for an append.
 fn read_input(path: Path?) -> List<u8> {
   file = if path is some(named) {
     io.open(named)
