@@ -1,8 +1,5 @@
 # Notes
 
-## Open questions
-- **May `unreadable` also have an extra line when no more files can be opened?** Under `ulimit -n 3`, Stet's runtime prints a line about that limit before it. The owner has accepted such a line only for a very long working folder, so SPEC.md still promises one line here.
-
 ## Rules that must always hold
 1. Only outliers are trimmed, first those beyond the limits and then the farthest, and a neighborhood never loses more than a fifth of its sales (P1). That goes for the outliers of `--limits` too (R18).
 2. A price is adjusted to the nearest unit, and a sale whose price would vanish is refused, never studied (P2).

@@ -57,17 +57,25 @@ if [ -w /dev/full ]; then
   expect_text err unwritable
 fi
 
-# In a working folder with a very long path, a relative FILE is refused, and one more line may come
-# first. An absolute one is still read.
+# Runs a command that has to fail as unreadable, where SPEC.md lets one more line come first.
+expect_unreadable_last() {
+  expect_exit 3 "$@"
+  [ ! -s out ]
+  [ "$(wc -l < err)" -le 2 ]
+  tail -n 1 err | grep -q '^unreadable'
+}
+
+# No more files can be opened.
+expect_unreadable_last sh -c 'ulimit -n 3; exec "$PROGRAM" --date 2024-01-01 sales.csv'
+
+# In a working folder with a very long path, a relative FILE is refused. An absolute one is still
+# read.
 top=$(pwd)
 (
   name=$(printf '%0199d' 0)
   for _ in $(seq 25); do mkdir "$name"; cd -P "$name"; done
   cp "$top/sales.csv" .
-  expect_exit 3 "$PROGRAM" --date 2024-01-01 sales.csv
-  [ ! -s out ]
-  [ "$(wc -l < err)" -le 2 ]
-  tail -n 1 err | grep -q '^unreadable'
+  expect_unreadable_last "$PROGRAM" --date 2024-01-01 sales.csv
 
   expect_exit 0 "$PROGRAM" --date 2024-01-01 --rate 100 --min 2 "$top/sales.csv"
   diff "$top/expected" out
