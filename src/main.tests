@@ -118,6 +118,45 @@ test "CRLF, empty lines and quotes are read" with scenarios {
   expect run_tool("--date 2024-01-01 --min 1 -", input) == CommandResult { stdout }
 }
 
+test "quoted header fields, byte order, and a COD on or just over --cod" with scenarios {
+  input = concat([
+    [0xEF, 0xBB, 0xBF],
+    """
+      "id","neighborhood",date,price,assessed
+      s1,b,2024-01-15,100000,80000
+      s2,B9,2024-01-15,100000,89990
+      s3,B10,2024-01-15,100000,90000
+      s4,b,2024-01-15,300000,360000
+      s5,B9,2024-01-15,100000,110010
+      s6,B10,2024-01-15,100000,110000
+
+      """,
+  ])
+  stdout = report_header + """
+    B10,2,0,2,1.0000,10.00,1.000,uniform,neutral
+    B9,2,0,2,1.0000,10.01,1.000,uneven,neutral
+    b,2,0,2,1.0000,20.00,0.909,uneven,progressive
+    *,6,0,6,1.0000,13.34,0.952,uneven,progressive
+
+    """
+  expect run_tool("--date 2024-01-01 --cod 10 --min 2", input) == CommandResult { stdout }
+}
+
+test "a COD too large for 64 bits is printed exactly" with scenarios {
+  input = header + """
+    a1,A,2024-01-15,1000000,1
+    a2,A,2024-01-15,1,999999999999
+    a3,A,2024-01-15,1000000,1
+
+    """
+  stdout = report_header + """
+    A,3,0,3,0.0000,33333333333299999966.67,666667.000,uneven,regressive
+    *,3,0,3,0.0000,33333333333299999966.67,666667.000,uneven,regressive
+
+    """
+  expect run_tool("--date 2024-01-01 --min 3", input) == CommandResult { stdout }
+}
+
 const level_header = "neighborhood,sales,trimmed,used,median,lower,upper,level,relative,factor\n"
 
 // An input whose sales share a date and a price. Each neighborhood comes with its assessed values.
@@ -201,6 +240,16 @@ test "the relative band is exactly 95% to 105% of the printed median of *" with 
     == CommandResult { stdout }
 }
 
+test "a median over 20,000 times the legal level has a factor of 0.0000" with scenarios {
+  input = sales_at("2024-01-15", 1, [("A", List.filled(6, 20_001))])
+  stdout = level_header + """
+    A,6,0,6,20001.0000,20001.0000,20001.0000,high,within,0.0000
+    *,6,0,6,20001.0000,20001.0000,20001.0000,high,-,0.0000
+
+    """
+  expect run_tool("--date 2024-01-01 --level 100", input) == CommandResult { stdout }
+}
+
 test "* has no relative verdict, even when it's suppressed" with scenarios {
   stdout = level_header + "*,0,0,0,-,-,-,suppressed,-,-\n"
   expect run_tool("--date 2024-01-01 --level 100", header) == CommandResult { stdout }
@@ -218,6 +267,22 @@ test "without --level, the tolerance and the confidence change nothing" with sce
 }
 
 const list_header = "id,neighborhood,adjusted,ratio\n"
+
+test "--trimmed lists the sales of suppressed neighborhoods too, in input order" with scenarios {
+  var input = header + """
+    b1,B,2024-01-15,100000,150000
+    a1,A,2024-01-15,100000,50000
+    b2,B,2024-01-15,100000,49000
+    a2,A,2024-01-15,100000,150000
+
+    """
+  for n in 3..=7 {
+    input.add("a{n},A,2024-01-15,100000,100000\nb{n},B,2024-01-15,100000,100000\n")
+  }
+
+  expect run_tool("--date 2024-01-01 --trimmed --min 100", input)
+    == CommandResult { stdout: list_header + "a1,A,100000,0.500000\nb2,B,100000,0.490000\n" }
+}
 
 const one_nominal_price = header + """
   a1,A,2024-01-15,100000,90000
@@ -361,6 +426,13 @@ test "only neighborhoods past their cap have sales named, in input order" with s
   expect_beyond_limits(input, [2, 9, 17])
 }
 
+test "a refusal goes by the adjusted price, and counts a file's empty CRLF lines" with scenarios {
+  input = "id,neighborhood,date,price,assessed\r\n"
+    + "a1,A,2023-01-15,100000,212800\r\n\r\nb1,B,2023-01-15,100000,53760\r\n"
+  expect run_tool("--date 2024-01-01 --rate 100 --limits 50,200 sales.csv", input)
+    == CommandResult { exit_code: 1, stderr: "line 4: beyond-limits\n" }
+}
+
 test "ratios on the limits aren't refused, and nor are as many beyond them as the cap"
     with scenarios {
   input = sales_at("2024-01-15", 100_000, [
@@ -413,6 +485,7 @@ test "bad input exits with 1" with scenarios {
       "line 3: repeated-id\n",
     ),
     (-500, header + "a,N1,2022-05-10,100000,90000\n", "line 2: bad-adjusted\n"),
+    (0, header + "a1,A,2024-01-15,2000000,1\na2,A,2024-01-15,2000001,1\n", "line 3: bad-ratio\n"),
   )
   expect_failure(run_tool("--date 2024-01-01 --rate {rate}", input), 1, code)
 }
@@ -425,6 +498,7 @@ test "bad arguments exit with 2, before anything is read" with scenarios {
     ("--trimmed --trimmed", "bad-option"),
     ("a.csv b.csv", "bad-option"),
     ("--date", "missing-value"),
+    ("absent.csv --limits", "missing-value"),
     ("--date ''", "bad-value"),
     ("--date 2024-01-01 --trimmed --level 0", "bad-option"),
     ("--date 2024-01-01 --level 100 --confidence 99", "bad-value"),
