@@ -9,6 +9,7 @@ import ./levels {
   Standard, against_jurisdiction, against_law, correcting_factor, factor_of, follows_the_rules,
   level_of,
 }
+import ./neighborhoods { members }
 import ./options { Minimum }
 import ./output_rules {
   Columns, columns_ignore_order, count_columns, decimal_text, figure_columns, figure_if, level_word,
@@ -16,7 +17,7 @@ import ./output_rules {
   report_text, trimmed_list_text,
 }
 import ./sales { Sale }
-import ./study { Area, Study, members, trimmed_among, used_among }
+import ./study { Area, Study, trimmed_among, used_among }
 import ./summary { Valuation, figures_ignore_order, median_of, summarize }
 import ./verdicts { CodLimit, equity, uniformity }
 

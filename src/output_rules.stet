@@ -4,8 +4,9 @@ part proofs/output_rules
 
 import ./estimates { bounds_ignore_order, k_of, lower_of, upper_of }
 import ./levels { Side, Standard, factor_of, level_of, relative_of }
+import ./neighborhoods { members, members_by_filter, valuations_at }
 import ./sales { Sale }
-import ./study { Area, Study, is_trimmed, members, trimmed_among, used_among, valuations_at }
+import ./study { Area, Study, trimmed_among, used_among }
 import ./summary { Valuation, cod_of, figures_ignore_order, median_of, prd_of }
 import ./trimming { Trim }
 
@@ -166,12 +167,14 @@ pub spec fn relative_column(
   }
 }
 
-// Whether two inputs have the same sales in any order, and so perhaps on other lines.
-pub spec fn are_reordered(a: [Sale], b: [Sale]) -> Bool { is_permutation(entries(a), entries(b)) }
+// Whether two inputs have the same sales in any order.
+pub spec fn are_reordered(a: [Sale], b: [Sale]) -> Bool {
+  is_permutation(anonymous(a), anonymous(b))
+}
 
-// All that a report takes from each sale.
-spec fn entries(sales: [Sale]) -> [([u8], Valuation)] {
-  sales.map(sale => (sale.neighborhood.bytes, sale.valuation))
+// The sales without their ids and line numbers, which no report shows.
+spec fn anonymous(sales: [Sale]) -> [Sale] {
+  sales.map(sale => Sale { ..sale, id: "", line_number: 0 })
 }
 
 // P6

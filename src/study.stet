@@ -3,6 +3,9 @@ must not panic
 
 part proofs/study
 
+import ./neighborhoods {
+  Groups, are_groups_of, group_positions, members, members_by_filter, ratios_in, valuations_at,
+}
 import ./sales { Sale }
 import ./summary { Valuation }
 import ./trimming {
@@ -40,10 +43,6 @@ pub fn BeyondLimits.message(self) -> Text {
   @line_numbers.map(number => "line {number}: beyond-limits").join("\n")
 }
 
-spec fn ratios_in(sales: [Sale], name: [u8]) -> [Int] {
-  sales.filter(sale => sale.neighborhood.bytes == name).map(sale => sale.valuation.ratio)
-}
-
 // R19. Whether a sale is beyond the limits, in a neighborhood that has too many like it.
 pub spec fn is_refused(sale: Sale, sales: [Sale], trim: Trim) -> Bool {
   is_beyond_limits(sale.valuation.ratio, trim.limits)
@@ -58,26 +57,12 @@ pub spec fn uses_none_beyond_limits(area: Area, trim: Trim) -> Bool {
   every valuation in area.used { not is_beyond_limits(valuation.ratio, trim.limits) }
 }
 
-// The positions of a neighborhood's sales, in input order.
-pub spec fn members(sales: [Sale], name: [u8]) -> [Int] {
-  claim every at in result { 0 <= at < sales.size }
-
-  range_list(0, sales.size).filter(at => sales[at].neighborhood.bytes == name)
-}
-
-pub spec fn valuations_at(sales: [Sale], positions: [Int]) -> [Valuation] {
-  require every at in positions { 0 <= at < sales.size }
-
-  positions.map(at => sales[at].valuation)
-}
-
 // R5. Whether the trimming picks a sale, when it's given the ratios of that sale's neighborhood.
 pub spec fn is_trimmed(sales: [Sale], trim: Trim, at: Int) -> Bool {
   opaque
   sale = sales.get(at) else return false
-  neighbors = members(sales, sale.neighborhood.bytes)
-  ratios = valuations_at(sales, neighbors).map(valuation => valuation.ratio)
-  is_picked(ratios, trim, neighbors.find(at) else -1)
+  name = sale.neighborhood.bytes
+  is_picked(ratios_in(sales, name), trim, members(sales, name).find(at) else -1)
 }
 
 // The positions of those of some sales that are trimmed.
@@ -168,30 +153,8 @@ pub proof fn removing_cures(sales: [Sale], trim: Trim) {
   }
 }
 
-fn group_positions(sales: [Sale]) -> Map<Str, List<Int>> {
-  claim every sale in sales { result.has(sale.neighborhood) }
-  claim every name, positions in result {
-    positions.size > 0 and positions == members(sales, name.bytes)
-  }
-
-  var groups = Map<Str, List<Int>>()
-  for at, sale in sales {
-    invariant every done in 0..at { groups.has(sales[done].neighborhood) }
-    invariant every name, positions in groups {
-      positions.size > 0
-        and positions
-          == range_list(0, at).filter(done => sales[done].neighborhood.bytes == name.bytes)
-    }
-
-    groups.get_or_insert(sale.neighborhood, []).push(at)
-  }
-
-  groups
-}
-
-fn lines_to_refuse(groups: Map<Str, List<Int>>, sales: [Sale], trim: Trim) -> List<Int> {
-  proved require every sale in sales { groups.has(sale.neighborhood) }
-  proved require every name, positions in groups { positions == members(sales, name.bytes) }
+fn lines_to_refuse(groups: Groups, sales: [Sale], trim: Trim) -> List<Int> {
+  proved require are_groups_of(groups, sales)
   claim result == refused_lines(sales, trim)
 
   if trim.limits is none { return [] }
@@ -203,7 +166,6 @@ fn lines_to_refuse(groups: Map<Str, List<Int>>, sales: [Sale], trim: Trim) -> Li
         == (not _rest.has(other) and has_too_many_beyond(ratios_in(sales, other.bytes), trim))
     }
 
-    proof ratios_of_members(sales, name.bytes)
     if exceeds_cap(positions.map(at => sales[at].valuation.ratio), trim) { past_cap.add(name) }
   }
 
@@ -229,7 +191,6 @@ fn trim_neighborhood(name: Str, positions: [Int], sales: [Sale], trim: Trim) -> 
     uses_none_beyond_limits(result, trim)
   }
 
-  proof ratios_of_members(sales, name.bytes)
   valuations = positions.map(at => sales[at].valuation)
   picked = trimmed_positions(valuations.map(valuation => valuation.ratio), trim)
   outliers = Set.of(picked)

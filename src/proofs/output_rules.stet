@@ -31,10 +31,7 @@ proof fn same_overall_median(a: Study, b: Study) {
 
   all_are_used(a.sales, a.trim, range_list(0, a.sales.size))
   all_are_used(b.sales, b.trim, range_list(0, b.sales.size))
-  prove valuations_at(a.sales, range_list(0, a.sales.size))
-    == entries(a.sales).map(entry => entry.1)
-  prove valuations_at(b.sales, range_list(0, b.sales.size))
-    == entries(b.sales).map(entry => entry.1)
+  same_valuations(a.sales, b.sales)
   figures_ignore_order(
     used_among(a.sales, a.trim, range_list(0, a.sales.size)),
     used_among(b.sales, b.trim, range_list(0, b.sales.size)),
@@ -59,12 +56,8 @@ proof fn names_are_among(a: Study, b: Study) {
   require are_reordered(a.sales, b.sales)
   claim every area in a.neighborhoods { b.neighborhoods.map(other => other.name).has(area.name) }
 
-  prove every area in a.neighborhoods {
-    any entry in entries(a.sales) { entry.0 == area.name.bytes }
-  }
-
-  prove every area in a.neighborhoods {
-    any entry in entries(b.sales) { entry.0 == area.name.bytes }
+  prove every area in a.neighborhoods { members(b.sales, area.name.bytes).size > 0 } by {
+    same_members(a.sales, b.sales, area.name.bytes)
   }
 
   prove every area in a.neighborhoods {
@@ -79,21 +72,42 @@ proof fn same_neighborhood_line(a: Study, b: Study, name: [u8], minimum: Int, co
   claim line_about(name, members(a.sales, name), a, minimum, columns)
     == line_about(name, members(b.sales, name), b, minimum, columns)
 
-  valuations_of_members(a.sales, name)
-  valuations_of_members(b.sales, name)
+  same_members(a.sales, b.sales, name)
   same_line(name, a, members(a.sales, name), b, members(b.sales, name), minimum, columns)
 }
 
-proof fn valuations_of_members(sales: [Sale], name: [u8]) {
-  claim valuations_at(sales, members(sales, name))
-    == entries(sales).filter(entry => entry.0 == name).map(entry => entry.1)
+proof fn same_members(a: [Sale], b: [Sale], name: [u8]) {
+  require are_reordered(a, b)
+  claim is_permutation(valuations_at(a, members(a, name)), valuations_at(b, members(b, name)))
 
-  prove every n in 0..=sales.size {
-    range_list(0, n)
-        .filter(at => sales[at].neighborhood.bytes == name)
-        .map(at => sales[at].valuation)
-      == entries(sales)[..n].filter(entry => entry.0 == name).map(entry => entry.1)
+  members_when_anonymous(a, name)
+  members_when_anonymous(b, name)
+  members_by_filter(anonymous(a), name)
+  members_by_filter(anonymous(b), name)
+}
+
+proof fn members_when_anonymous(sales: [Sale], name: [u8]) {
+  spec others = anonymous(sales)
+  claim valuations_at(sales, members(sales, name)) == valuations_at(others, members(others, name))
+
+  prove members(sales, name) == members(others, name) by {
+    filter_same(
+      range_list(0, sales.size),
+      at => sales[at].neighborhood.bytes == name,
+      at => others[at].neighborhood.bytes == name,
+    )
   }
+}
+
+proof fn same_valuations(a: [Sale], b: [Sale]) {
+  require are_reordered(a, b)
+  claim is_permutation(
+    valuations_at(a, range_list(0, a.size)),
+    valuations_at(b, range_list(0, b.size)),
+  )
+
+  prove valuations_at(a, range_list(0, a.size)) == anonymous(a).map(sale => sale.valuation)
+  prove valuations_at(b, range_list(0, b.size)) == anonymous(b).map(sale => sale.valuation)
 }
 
 proof fn same_jurisdiction_line(a: Study, b: Study, minimum: Int, columns: Columns) {
@@ -101,11 +115,7 @@ proof fn same_jurisdiction_line(a: Study, b: Study, minimum: Int, columns: Colum
   claim line_about("*", range_list(0, a.sales.size), a, minimum, columns)
     == line_about("*", range_list(0, b.sales.size), b, minimum, columns)
 
-  prove valuations_at(a.sales, range_list(0, a.sales.size))
-    == entries(a.sales).map(entry => entry.1)
-  prove valuations_at(b.sales, range_list(0, b.sales.size))
-    == entries(b.sales).map(entry => entry.1)
-
+  same_valuations(a.sales, b.sales)
   same_line("*", a, range_list(0, a.sales.size), b, range_list(0, b.sales.size), minimum, columns)
 }
 

@@ -102,17 +102,6 @@ proof fn counts_add_up(areas: [Area]) {
     == areas.flat_map(area => area.trimmed).size + areas.flat_map(area => area.used).size
 }
 
-proof fn ratios_of_members(sales: [Sale], name: [u8]) {
-  claim members(sales, name).map(at => sales[at].valuation.ratio) == ratios_in(sales, name)
-
-  prove every n in 0..=sales.size {
-    range_list(0, n)
-        .filter(at => sales[at].neighborhood.bytes == name)
-        .map(at => sales[at].valuation.ratio)
-      == ratios_in(sales[..n], name)
-  }
-}
-
 proof fn some_are_refused(sales: [Sale], trim: Trim, name: [u8]) {
   claim if has_too_many_beyond(ratios_in(sales, name), trim) {
     any sale in sales { is_refused(sale, sales, trim) }
@@ -120,15 +109,19 @@ proof fn some_are_refused(sales: [Sale], trim: Trim, name: [u8]) {
 }
 
 proof fn untouched_if_within_cap(sales: [Sale], trim: Trim, name: [u8]) {
+  spec rest = sales.filter(sale => not is_refused(sale, sales, trim))
   claim if not has_too_many_beyond(ratios_in(sales, name), trim) {
-    ratios_in(sales.filter(sale => not is_refused(sale, sales, trim)), name)
-      == ratios_in(sales, name)
+    ratios_in(rest, name) == ratios_in(sales, name)
   }
 
+  members_by_filter(sales, name)
+  members_by_filter(rest, name)
   prove if not has_too_many_beyond(ratios_in(sales, name), trim) {
     every n in 0..=sales.size {
-      ratios_in(sales[..n].filter(sale => not is_refused(sale, sales, trim)), name)
-        == ratios_in(sales[..n], name)
+      sales[..n]
+          .filter(sale => not is_refused(sale, sales, trim))
+          .filter(sale => sale.neighborhood.bytes == name)
+        == sales[..n].filter(sale => sale.neighborhood.bytes == name)
     }
   }
 }
