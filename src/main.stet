@@ -7,8 +7,9 @@ import system
 import ./options { Options }
 import ./output
 import ./output_rules { level_report_text, report_text, trimmed_list_text }
+import ./refusal { BeyondLimits, refused_lines }
 import ./sales { InputError }
-import ./study { BeyondLimits, Study, refused_lines }
+import ./study { Study }
 
 // Reads FILE, or standard input if there's none. Fails if a file's size or modification time
 // changes meanwhile, since its bytes could then be part old and part new. `io.read` would take a

@@ -38,9 +38,12 @@ pub fn InputError.message(self) -> Text {
   match self {
     :missing_header => "missing-header: the input has to begin with {header}"
     :bad_header => "bad-header: the input has to begin with {header}"
-    :bad_sale(line_number, error) => "line {line_number}: {error.code()}"
+    :bad_sale(line_number, error) => line_message(line_number, error.code())
   }
 }
+
+// How a failure names the line of a sale.
+pub fn line_message(line_number: Int, code: Str) -> Text { "line {line_number}: {code}" }
 
 const byte_order_mark: [u8] = [0xEF, 0xBB, 0xBF]
 

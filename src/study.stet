@@ -1,16 +1,16 @@
-// Sorts the sales into neighborhoods, and each one's into trimmed and used (R5, R8 and R19).
+// Sorts the sales into neighborhoods, and each one's into trimmed and used (R5 and R8).
 must not panic
 
 part proofs/study
 
-import ./neighborhoods {
-  Groups, are_groups_of, group_positions, members, members_by_filter, ratios_in, valuations_at,
-}
+import ./neighborhoods { Groups, are_groups_of, group_positions, members, ratios_in, valuations_at }
+import ./ratios { Ratio }
+import ./refusal { BeyondLimits, is_refused, refuse_beyond_limits, refused_lines }
 import ./sales { Sale }
 import ./summary { Valuation }
 import ./trimming {
-  Trim, exceeds_cap, has_too_many_beyond, is_believable, is_beyond_limits, is_picked,
-  trimmed_positions,
+  Trim, has_too_many_beyond, is_beyond_limits, is_picked, trimmed_positions,
+  unbelievable_are_picked,
 }
 
 // A neighborhood, or the whole jurisdiction. `trimmed` holds positions in the list of all sales.
@@ -35,23 +35,6 @@ pub type Study {
   claim if @trim.t != 0 {
     every area in @neighborhoods { uses_none_beyond_limits(area, @trim) }
   }
-
-// R19. The lines of the sales that get a study refused, in input order.
-pub data BeyondLimits { line_numbers: List<Int> }
-
-pub fn BeyondLimits.message(self) -> Text {
-  @line_numbers.map(number => "line {number}: beyond-limits").join("\n")
-}
-
-// R19. Whether a sale is beyond the limits, in a neighborhood that has too many like it.
-pub spec fn is_refused(sale: Sale, sales: [Sale], trim: Trim) -> Bool {
-  is_beyond_limits(sale.valuation.ratio, trim.limits)
-    and has_too_many_beyond(ratios_in(sales, sale.neighborhood.bytes), trim)
-}
-
-pub spec fn refused_lines(sales: [Sale], trim: Trim) -> [Int] {
-  sales.filter(sale => is_refused(sale, sales, trim)).map(sale => sale.line_number)
-}
 
 pub spec fn uses_none_beyond_limits(area: Area, trim: Trim) -> Bool {
   every valuation in area.used { not is_beyond_limits(valuation.ratio, trim.limits) }
@@ -115,100 +98,46 @@ pub fn Study.new(sales: [Sale], trim: Trim) -> Study {
   claim if trim.t == 0 or trim.limits is none { succeeds }
 
   groups = group_positions(sales)
-  line_numbers = lines_to_refuse(groups, sales, trim)
-  if line_numbers.size > 0 { fail BeyondLimits { line_numbers } }
+  refuse_beyond_limits(groups, sales, trim)
+  Study { sales, trim, neighborhoods: trim_neighborhoods(groups, sales, trim) }
+}
+
+fn trim_neighborhoods(groups: Groups, sales: [Sale], trim: Trim) -> List<Area> {
+  proved require are_groups_of(groups, sales)
+  proved require every name, _ in groups {
+    not has_too_many_beyond(ratios_in(sales, name.bytes), trim)
+  }
+
+  claim are_neighborhoods(result, sales, trim)
+  claim every area in result { is_fairly_trimmed(area, trim) }
 
   var areas = groups.map((name, positions) => trim_neighborhood(name, positions, sales, trim))
-  prove every index, entry in groups.entry_list() {
-    areas[index].name == entry.key and is_neighborhood(areas[index], sales, trim)
-  }
-
-  prove areas.all_distinct(area => area.name)
-  prove every sale in sales { not is_refused(sale, sales, trim) }
-  prove every area in areas {
-    not has_too_many_beyond(ratios_in(sales, area.name.bytes), trim)
-  } by {
-    some_are_refused(sales, trim, area.name.bytes)
-  }
-
-  prove if trim.t != 0 {
-    every area in areas { uses_none_beyond_limits(area, trim) }
-  }
-
-  prove every sale in sales {
-    any area in areas { area.name == sale.neighborhood }
-  }
-
+  proof areas_match_groups(areas, groups, sales, trim)
   areas.sort_by(area => area.name[..])
-  Study { sales, trim, neighborhoods: areas }
-}
-
-// P14. Without the sales that it names, a refused study is accepted.
-pub proof fn removing_cures(sales: [Sale], trim: Trim) {
-  spec rest = sales.filter(sale => not is_refused(sale, sales, trim))
-  claim every sale in rest { not is_refused(sale, rest, trim) }
-
-  prove every sale in rest { not is_refused(sale, rest, trim) } by {
-    untouched_if_within_cap(sales, trim, sale.neighborhood.bytes)
-  }
-}
-
-fn lines_to_refuse(groups: Groups, sales: [Sale], trim: Trim) -> List<Int> {
-  proved require are_groups_of(groups, sales)
-  claim result == refused_lines(sales, trim)
-
-  if trim.limits is none { return [] }
-
-  var past_cap = Set<Str>()
-  for name, positions in groups {
-    invariant every other, _ in groups {
-      past_cap.has(other)
-        == (not _rest.has(other) and has_too_many_beyond(ratios_in(sales, other.bytes), trim))
-    }
-
-    if exceeds_cap(positions.map(at => sales[at].valuation.ratio), trim) { past_cap.add(name) }
-  }
-
-  prove every sale in sales {
-    past_cap.has(sale.neighborhood)
-      == has_too_many_beyond(ratios_in(sales, sale.neighborhood.bytes), trim)
-  }
-
-  sales
-    .filter(
-      sale => not is_believable(sale.valuation.ratio, trim.limits)
-        and past_cap.has(sale.neighborhood)
-    )
-    .map(sale => sale.line_number)
+  areas
 }
 
 fn trim_neighborhood(name: Str, positions: [Int], sales: [Sale], trim: Trim) -> Area {
   proved require positions == members(sales, name.bytes)
+  proved require not has_too_many_beyond(ratios_in(sales, name.bytes), trim)
   claim result.name == name and is_neighborhood(result, sales, trim)
-  claim result.sale_count == result.trimmed.size + result.used.size
-  claim 5 * result.trimmed.size <= result.sale_count
-  claim if trim.t != 0 and not has_too_many_beyond(ratios_in(sales, name.bytes), trim) {
-    uses_none_beyond_limits(result, trim)
-  }
+  claim is_fairly_trimmed(result, trim)
 
   valuations = positions.map(at => sales[at].valuation)
   picked = trimmed_positions(valuations.map(valuation => valuation.ratio), trim)
-  outliers = Set.of(picked)
-  prove every index, at in positions { positions.find(at) == index }
-  prove every index, at in positions { outliers.has(index) == is_trimmed(sales, trim, at) }
+  trimmed = Set.of(picked)
+  spec ratios = valuations.map(valuation => valuation.ratio)
+  proof picked_are_trimmed(picked, ratios, sales, trim, name.bytes)
 
   var area = Area { name, sale_count: positions.size, trimmed: [], used: [] }
   for index, at in positions {
-    invariant area.trimmed.size == range_list(0, index).count(done => picked.has(done))
     invariant area.trimmed == trimmed_among(sales, trim, positions[..index])
     invariant area.used == used_among(sales, trim, positions[..index])
 
-    if outliers.has(index) { area.trimmed.push(at) } else { area.used.push(valuations[index]) }
+    if trimmed.has(index) { area.trimmed.push(at) } else { area.used.push(valuations[index]) }
   }
 
-  spec indexes = range_list(0, positions.size).filter(index => picked.has(index))
-  prove area.trimmed.size == indexes.size
-  prove indexes.size <= picked.size by { pigeonhole(indexes, index => index, picked) }
+  proof used_are_within_limits(area, sales, trim)
   area
 }
 

@@ -217,7 +217,7 @@ fn in_trimming_order(
 }
 
 // Only others like it precede a ratio that's beyond the limits.
-proof fn unbelievable_are_picked(ratios: [Ratio], trim: Trim) {
+pub proof fn unbelievable_are_picked(ratios: [Ratio], trim: Trim) {
   require ratios.size <= Size.max_items()
 
   spec n = ratios.size

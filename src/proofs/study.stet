@@ -1,4 +1,4 @@
-// Why pooling the neighborhoods neither loses a sale nor counts one twice, and what R19 needs.
+// Why pooling the neighborhoods neither loses a sale nor counts one twice.
 part of study
 
 spec fn is_in_one_of(areas: [Area], sales: [Sale], at: Int) -> Bool {
@@ -102,26 +102,70 @@ proof fn counts_add_up(areas: [Area]) {
     == areas.flat_map(area => area.trimmed).size + areas.flat_map(area => area.used).size
 }
 
-proof fn some_are_refused(sales: [Sale], trim: Trim, name: [u8]) {
-  claim if has_too_many_beyond(ratios_in(sales, name), trim) {
-    any sale in sales { is_refused(sale, sales, trim) }
+// What Study claims of each neighborhood's trimming, as one term for the functions that make one.
+spec fn is_fairly_trimmed(area: Area, trim: Trim) -> Bool {
+  area.sale_count == area.trimmed.size + area.used.size
+    and 5 * area.trimmed.size <= area.sale_count
+    and (trim.t == 0 or uses_none_beyond_limits(area, trim))
+}
+
+proof fn areas_match_groups(areas: [Area], groups: Groups, sales: [Sale], trim: Trim) {
+  require are_groups_of(groups, sales), areas.size == groups.size
+  require every index, entry in groups.entry_list() {
+    areas[index].name == entry.key and is_neighborhood(areas[index], sales, trim)
+  }
+
+  claim areas.all_distinct(area => area.name)
+  claim every area in areas { is_neighborhood(area, sales, trim) and area.sale_count > 0 }
+  claim every sale in sales {
+    any area in areas { area.name == sale.neighborhood }
   }
 }
 
-proof fn untouched_if_within_cap(sales: [Sale], trim: Trim, name: [u8]) {
-  spec rest = sales.filter(sale => not is_refused(sale, sales, trim))
-  claim if not has_too_many_beyond(ratios_in(sales, name), trim) {
-    ratios_in(rest, name) == ratios_in(sales, name)
+proof fn trimmed_if_picked(sales: [Sale], trim: Trim, name: [u8], index: Int) {
+  spec own = members(sales, name)
+
+  require 0 <= index < own.size
+
+  claim is_trimmed(sales, trim, own[index]) == is_picked(ratios_in(sales, name), trim, index)
+
+  prove own.find(own[index]) == index
+  prove sales[own[index]].neighborhood.bytes == name
+}
+
+proof fn used_are_within_limits(area: Area, sales: [Sale], trim: Trim) {
+  require sales.size <= Size.max_items(), is_neighborhood(area, sales, trim)
+  require not has_too_many_beyond(ratios_in(sales, area.name.bytes), trim)
+  claim if trim.t != 0 { uses_none_beyond_limits(area, trim) }
+
+  unbelievable_are_picked(ratios_in(sales, area.name.bytes), trim)
+  prove every index, at in members(sales, area.name.bytes) {
+    if trim.t != 0 and is_beyond_limits(sales[at].valuation.ratio, trim.limits) {
+      is_trimmed(sales, trim, at)
+    }
+  } by {
+    trimmed_if_picked(sales, trim, area.name.bytes, index)
+  }
+}
+
+// `picked` holds indexes among a neighborhood's members, and `is_trimmed` takes positions.
+proof fn picked_are_trimmed(picked: [Int], ratios: [Ratio], sales: [Sale], trim: Trim, name: [u8]) {
+  spec own = members(sales, name)
+
+  require ratios == ratios_in(sales, name)
+  require every index in 0..own.size { picked.has(index) == is_picked(ratios, trim, index) }
+
+  claim every index, at in own { picked.has(index) == is_trimmed(sales, trim, at) }
+  claim trimmed_among(sales, trim, own).size <= picked.size
+
+  prove every index, at in own { picked.has(index) == is_trimmed(sales, trim, at) } by {
+    trimmed_if_picked(sales, trim, name, index)
   }
 
-  members_by_filter(sales, name)
-  members_by_filter(rest, name)
-  prove if not has_too_many_beyond(ratios_in(sales, name), trim) {
-    every n in 0..=sales.size {
-      sales[..n]
-          .filter(sale => not is_refused(sale, sales, trim))
-          .filter(sale => sale.neighborhood.bytes == name)
-        == sales[..n].filter(sale => sale.neighborhood.bytes == name)
-    }
+  prove every n in 0..=own.size {
+    trimmed_among(sales, trim, own[..n]).size == range_list(0, n).count(index => picked.has(index))
   }
+
+  spec indexes = range_list(0, own.size).filter(index => picked.has(index))
+  pigeonhole(indexes, index => index, picked)
 }
