@@ -5,7 +5,7 @@ part proofs/refusal
 
 import ./neighborhoods { Groups, are_groups_of, members_by_filter, ratios_in }
 import ./sales { Sale, line_message }
-import ./trimming { Trim, exceeds_cap, has_too_many_beyond, is_believable, is_beyond_limits }
+import ./trimming { Trim, exceeds_cap, falls_beyond_limits, has_too_many_beyond, is_beyond_limits }
 
 // The lines of the sales that get a study refused, in input order.
 pub data BeyondLimits { line_numbers: List<Int> }
@@ -60,7 +60,7 @@ fn lines_to_refuse(groups: Groups, sales: [Sale], trim: Trim) -> List<Int> {
 
   sales
     .filter(
-      sale => not is_believable(sale.valuation.ratio, trim.limits)
+      sale => falls_beyond_limits(sale.valuation.ratio, trim.limits)
         and past_cap.has(sale.neighborhood)
     )
     .map(sale => sale.line_number)

@@ -10,7 +10,7 @@ import ./sales { Sale }
 import ./summary { Valuation }
 import ./trimming {
   Trim, has_too_many_beyond, is_beyond_limits, is_picked, trimmed_positions,
-  unbelievable_are_picked,
+  beyond_limits_are_picked,
 }
 
 // A neighborhood, or the whole jurisdiction. `trimmed` holds positions in the list of all sales.

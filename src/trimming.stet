@@ -9,7 +9,7 @@ pub type DoubledFactor = Int where it == 0 or it == 3 or it == 6
 
 pub type LimitPercent = Int where 0 <= it <= 1000
 
-// The lowest and the highest ratio that the user believes.
+// R18's LOW and HIGH.
 pub data Limits { low: LimitPercent, high: LimitPercent } where low < high
 
 // What makes a ratio an outlier. If t is 0, nothing is trimmed, whatever the limits are.
@@ -95,7 +95,7 @@ pub fn trimmed_positions(ratios: [Ratio], trim: Trim) -> List<Int> {
 
   claim every at in 0..n { result.has(at) == is_picked(ratios, trim, at) }
 
-  // A ratio that the user doesn't believe stays only if the cap is full, of others like it.
+  // A ratio beyond the limits stays only if the cap is full, of others like it.
   claim every at in 0..n {
     if trim.t != 0 and is_beyond_limits(ratios[at], trim.limits) and not result.has(at) {
       result.size == n / 5 and every other in result {
@@ -105,7 +105,7 @@ pub fn trimmed_positions(ratios: [Ratio], trim: Trim) -> List<Int> {
     }
   }
 
-  // If the ratios that the user doesn't believe fit in the cap, none of them stays.
+  // If the ratios beyond the limits fit in the cap, none of them stays.
   claim if trim.t != 0 and ratios.count(ratio => is_beyond_limits(ratio, trim.limits)) <= n / 5 {
     every at in 0..n {
       if is_beyond_limits(ratios[at], trim.limits) { result.has(at) }
@@ -124,7 +124,7 @@ pub fn trimmed_positions(ratios: [Ratio], trim: Trim) -> List<Int> {
     }
   }
 
-  proof unbelievable_are_picked(ratios, trim)
+  proof beyond_limits_are_picked(ratios, trim)
   cap = ratios.size / 5
   if trim.t == 0 or cap == 0 { return [] }
 
@@ -153,7 +153,7 @@ pub fn trimmed_positions(ratios: [Ratio], trim: Trim) -> List<Int> {
 pub fn exceeds_cap(ratios: [Ratio], trim: Trim) -> Bool {
   claim result == has_too_many_beyond(ratios, trim)
 
-  trim.t != 0 and ratios.count(ratio => not is_believable(ratio, trim.limits)) > ratios.size / 5
+  trim.t != 0 and ratios.count(ratio => falls_beyond_limits(ratio, trim.limits)) > ratios.size / 5
 }
 
 fn quadrupled_quartile(ascending: [Ratio], quarter: Int) -> Int {
@@ -177,20 +177,20 @@ fn outlier_positions(ratios: [Ratio], q1: Int, q3: Int, trim: Trim) -> List<Int>
   var positions = List<Int>()
   for at, ratio in ratios {
     is_inside_fences = lower_fence <= 8 * ratio <= upper_fence
-    if not (is_inside_fences and is_believable(ratio, trim.limits)) { positions.push(at) }
+    if not is_inside_fences or falls_beyond_limits(ratio, trim.limits) { positions.push(at) }
   }
 
   positions
 }
 
-pub fn is_believable(ratio: Ratio, limits: Limits?) -> Bool {
-  claim result == not is_beyond_limits(ratio, limits)
+pub fn falls_beyond_limits(ratio: Ratio, limits: Limits?) -> Bool {
+  claim result == is_beyond_limits(ratio, limits)
 
-  given = limits else return true
-  10_000 * given.low <= ratio <= 10_000 * given.high
+  given = limits else return false
+  not 10_000 * given.low <= ratio <= 10_000 * given.high
 }
 
-// Puts positions in R7's order.
+// Puts positions in R7's order: those beyond the limits, then the farthest, then the earliest.
 fn in_trimming_order(
   positions: [Int],
   ratios: [Ratio],
@@ -204,9 +204,11 @@ fn in_trimming_order(
     positions.count(other => precedes(ratios, median, trim, other, at)) == index
   }
 
-  ranked = positions.sorted_by(
-    at => (is_believable(ratios[at], trim.limits), -doubled_distance(ratios[at], median), at)
-  )
+  ranked = positions.sorted_by(at => {
+    turn: u8 = if falls_beyond_limits(ratios[at], trim.limits) { 1 } else { 2 }
+    (turn, -doubled_distance(ratios[at], median), at)
+  })
+
   prove every index, at in ranked {
     ranked.count(other => precedes(ratios, median, trim, other, at)) == index
   } by {
@@ -217,7 +219,7 @@ fn in_trimming_order(
 }
 
 // Only others like it precede a ratio that's beyond the limits.
-pub proof fn unbelievable_are_picked(ratios: [Ratio], trim: Trim) {
+pub proof fn beyond_limits_are_picked(ratios: [Ratio], trim: Trim) {
   require ratios.size <= Size.max_items()
 
   spec n = ratios.size

@@ -138,7 +138,7 @@ proof fn used_are_within_limits(area: Area, sales: [Sale], trim: Trim) {
   require not has_too_many_beyond(ratios_in(sales, area.name.bytes), trim)
   claim if trim.t != 0 { uses_none_beyond_limits(area, trim) }
 
-  unbelievable_are_picked(ratios_in(sales, area.name.bytes), trim)
+  beyond_limits_are_picked(ratios_in(sales, area.name.bytes), trim)
   prove every index, at in members(sales, area.name.bytes) {
     if trim.t != 0 and is_beyond_limits(sales[at].valuation.ratio, trim.limits) {
       is_trimmed(sales, trim, at)
