@@ -1,6 +1,8 @@
 // Which of a neighborhood's sales are trimmed as outliers (R5 to R7, R18 and R19).
 must not panic
 
+part proofs/trimming
+
 import ./median { DoubledMedian, doubled_distance, doubled_median, gap, m2_of }
 import ./ratios { Ratio }
 
@@ -55,76 +57,40 @@ pub spec fn precedes(ratios: [Int], m2: Int, trim: Trim, a: Int, b: Int) -> Bool
   if is_a_beyond == is_b_beyond { is_farther(ratios, m2, a, b) } else { is_a_beyond }
 }
 
-// R5 to R7 as one term, for claims in other modules: whether the ratio at a position is trimmed.
-pub spec fn is_picked(ratios: [Ratio], trim: Trim, at: Int) -> Bool {
-  n = ratios.size
-  if n > Size.max_items() { return false }  // No list that a program holds is that long.
-
-  q1 = q(ratios.sorted(), 1)
-  q3 = q(ratios.sorted(), 3)
-  m2 = m2_of(ratios.sorted())
-  trim.t != 0
-    and 0 <= at < n
-    and is_outlier(ratios[at], q1, q3, trim)
-    and range_list(0, n).count(
-      other => is_outlier(ratios[other], q1, q3, trim) and precedes(ratios, m2, trim, other, at)
-    ) < n / 5
+// How many of the ratios at some positions precede the one at `at`.
+pub spec fn count_preceding(positions: [Int], ratios: [Int], m2: Int, trim: Trim, at: Int) -> Int {
+  positions.count(other => precedes(ratios, m2, trim, other, at))
 }
 
-// Takes a neighborhood's ratios in input order, and returns the positions of those to trim.
+// The positions of a neighborhood's outliers.
+pub spec fn outliers_of(ratios: [Ratio], trim: Trim) -> [Int] {
+  if ratios.size > Size.max_items() { return [] }  // No list that a program holds is that long.
+
+  (q1, q3) = (q(ratios.sorted(), 1), q(ratios.sorted(), 3))
+  range_list(0, ratios.size).filter(at => is_outlier(ratios[at], q1, q3, trim))
+}
+
+// P1. A ratio is trimmed exactly when it's an outlier, and fewer outliers than the cap precede it.
+pub spec fn is_picked(ratios: [Ratio], trim: Trim, at: Int) -> Bool {
+  if ratios.size > Size.max_items() { return false }
+
+  outliers = outliers_of(ratios, trim)
+  trim.t != 0
+    and outliers.has(at)
+    and count_preceding(outliers, ratios, m2_of(ratios.sorted()), trim, at) < ratios.size / 5
+}
+
+// Takes a neighborhood's ratios in input order, and returns the positions of those to trim. The
+// proofs at the end of this file say what follows for the limits.
 pub fn trimmed_positions(ratios: [Ratio], trim: Trim) -> List<Int> {
-  // P1
-  spec n = ratios.size
-  spec q1 = q(ratios.sorted(), 1)
-  spec q3 = q(ratios.sorted(), 3)
-  spec m2 = m2_of(ratios.sorted())
-  claim result.size <= n / 5
-  claim every at in result { 0 <= at < n }
-  claim result.all_distinct(at => at)
-  claim if trim.t == 0 or n / 5 == 0 { result.is_empty() }
-  claim if trim.t != 0 and n / 5 >= 1 {
-    every at in 0..n {
-      result.has(at)
-        == (is_outlier(ratios[at], q1, q3, trim)
-          and range_list(0, n).count(
-            other => is_outlier(ratios[other], q1, q3, trim)
-              and precedes(ratios, m2, trim, other, at)
-          ) < n / 5)
-    }
-  }
+  // P1. Each ratio that the rule picks is given once, and nothing else is.
+  claim every at in 0..ratios.size { result.has(at) == is_picked(ratios, trim, at) }
+  claim result.all_distinct(at => at) and every at in result { 0 <= at < ratios.size }
 
-  claim every at in 0..n { result.has(at) == is_picked(ratios, trim, at) }
+  // R5 and R7. That's all the outliers, or as many as the cap.
+  claim result.size
+    == if trim.t == 0 { 0 } else { min(outliers_of(ratios, trim).size, ratios.size / 5) }
 
-  // A ratio beyond the limits stays only if the cap is full, of others like it.
-  claim every at in 0..n {
-    if trim.t != 0 and is_beyond_limits(ratios[at], trim.limits) and not result.has(at) {
-      result.size == n / 5 and every other in result {
-        is_beyond_limits(ratios[other], trim.limits)
-          and gap(ratios[other], m2) >= gap(ratios[at], m2)
-      }
-    }
-  }
-
-  // If the ratios beyond the limits fit in the cap, none of them stays.
-  claim if trim.t != 0 and ratios.count(ratio => is_beyond_limits(ratio, trim.limits)) <= n / 5 {
-    every at in 0..n {
-      if is_beyond_limits(ratios[at], trim.limits) { result.has(at) }
-    }
-  }
-
-  // P12. This is P1 with the fences alone.
-  claim if trim.limits is none and trim.t != 0 and n / 5 >= 1 {
-    every at in 0..n {
-      result.has(at)
-        == (is_beyond_fences(ratios[at], q1, q3, trim.t)
-          and range_list(0, n).count(
-            other => is_beyond_fences(ratios[other], q1, q3, trim.t)
-              and is_farther(ratios, m2, other, at)
-          ) < n / 5)
-    }
-  }
-
-  proof beyond_limits_are_picked(ratios, trim)
   cap = ratios.size / 5
   if trim.t == 0 or cap == 0 { return [] }
 
@@ -132,19 +98,10 @@ pub fn trimmed_positions(ratios: [Ratio], trim: Trim) -> List<Int> {
   lower_quartile = quadrupled_quartile(ascending, 1)
   upper_quartile = quadrupled_quartile(ascending, 3)
   outliers = outlier_positions(ratios, lower_quartile, upper_quartile, trim)
-  var ranked = in_trimming_order(outliers, ratios, doubled_median(ascending), trim)
 
   // As many outliers precede each one as its index in `ranked`, so the first `cap` are P1's.
-  prove every index, at in ranked {
-    range_list(0, n).count(
-      other => is_outlier(ratios[other], q1, q3, trim) and precedes(ratios, m2, trim, other, at)
-    ) == index
-  } by {
-    count_among_outliers(ratios, q1, q3, trim, m2, at)
-  }
-
-  prove every at in 0..n { ranked.has(at) == is_outlier(ratios[at], q1, q3, trim) }
-
+  var ranked = in_trimming_order(outliers, ratios, doubled_median(ascending), trim)
+  prove every at in 0..ratios.size { ranked.has(at) == outliers.has(at) }
   ranked.truncate(cap)
   ranked
 }
@@ -201,7 +158,7 @@ fn in_trimming_order(
   proved require positions.all_distinct(at => at)
   claim is_permutation(result, positions)
   claim every index, at in result {
-    positions.count(other => precedes(ratios, median, trim, other, at)) == index
+    count_preceding(positions, ratios, median, trim, at) == index
   }
 
   ranked = positions.sorted_by(at => {
@@ -210,7 +167,7 @@ fn in_trimming_order(
   })
 
   prove every index, at in ranked {
-    ranked.count(other => precedes(ratios, median, trim, other, at)) == index
+    count_preceding(ranked, ratios, median, trim, at) == index
   } by {
     count_of_prefix(ranked, index, other => precedes(ratios, median, trim, other, at))
   }
@@ -218,30 +175,45 @@ fn in_trimming_order(
   ranked
 }
 
-// Only others like it precede a ratio that's beyond the limits.
+// P12. Without limits, the fences alone make an outlier, and distance alone orders them.
+pub proof fn fences_alone_decide(ratios: [Int], q1: Int, q3: Int, m2: Int, trim: Trim) {
+  require trim.limits is none
+  claim every r in ratios {
+    is_outlier(r, q1, q3, trim) == is_beyond_fences(r, q1, q3, trim.t)
+  }
+
+  claim every a: Int, b: Int {
+    precedes(ratios, m2, trim, a, b) == is_farther(ratios, m2, a, b)
+  }
+}
+
+// P13. In a neighborhood that R19 accepts, every ratio beyond the limits is trimmed.
 pub proof fn beyond_limits_are_picked(ratios: [Ratio], trim: Trim) {
   require ratios.size <= Size.max_items()
-
-  spec n = ratios.size
-  spec beyond = ratios.count(ratio => is_beyond_limits(ratio, trim.limits))
-  claim if trim.t != 0 and beyond <= n / 5 {
-    every at in 0..n {
-      if is_beyond_limits(ratios[at], trim.limits) { is_picked(ratios, trim, at) }
+  claim if trim.t != 0 and not has_too_many_beyond(ratios, trim) {
+    every at, ratio in ratios {
+      if is_beyond_limits(ratio, trim.limits) { is_picked(ratios, trim, at) }
     }
   }
 }
 
-proof fn count_of_prefix(items: [Int], size: Int, passes: fn(Int) -> Bool) {
-  require 0 <= size <= items.size, every index, item in items { passes(item) == (index < size) }
-  claim items.count(passes) == size
-}
+// So one stays only in a neighborhood that R19 refuses, and no run gets as far as trimming that.
+// P1 covers it all the same: the cap is full of others beyond the limits, none nearer the median.
+pub proof fn beyond_limits_stay_only_if_refused(ratios: [Ratio], trim: Trim, at: Int) {
+  require ratios.size <= Size.max_items(), 0 <= at < ratios.size
 
-proof fn count_among_outliers(ratios: [Int], q1: Int, q3: Int, trim: Trim, m2: Int, at: Int) {
-  require 0 <= at < ratios.size
-  claim range_list(0, ratios.size)
-      .filter(other => is_outlier(ratios[other], q1, q3, trim))
-      .count(other => precedes(ratios, m2, trim, other, at))
-    == range_list(0, ratios.size).count(
-      other => is_outlier(ratios[other], q1, q3, trim) and precedes(ratios, m2, trim, other, at)
-    )
+  spec trimmed = trimmed_positions(ratios, trim)
+  spec m2 = m2_of(ratios.sorted())
+
+  require trim.t != 0, is_beyond_limits(ratios[at], trim.limits), not trimmed.has(at)
+
+  claim has_too_many_beyond(ratios, trim)
+  claim trimmed.size == ratios.size / 5
+  claim every other in trimmed {
+    is_beyond_limits(ratios[other], trim.limits) and gap(ratios[other], m2) >= gap(ratios[at], m2)
+  }
+
+  beyond_limits_are_picked(ratios, trim)
+  beyond_limits_is_outlier(ratios, trim, at)
+  cap_is_full_of_earlier(trimmed, ratios, trim, at)
 }
