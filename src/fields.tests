@@ -3,7 +3,7 @@ test "a name has 1 to 32 letters, digits, dashes, underscores and dots" {
   expect parse_name(name) == name
 }
 
-test "any other name is malformed" {
+test "a name that's empty, too long or has another character is malformed" {
   name = each("", "*", "a b", " a", "a\r", "é", "\"", "abcdefghijklmnopqrstuvwxyz0123456")
   expect parse_name(name) is none
 }
@@ -34,7 +34,7 @@ test "an integer's plain spelling is read" (number: Int) {
   expect parse_integer("{number}") == number
 }
 
-test "no other spelling is" {
+test "an integer that isn't spelled plainly is malformed" {
   text = each("", "-", "-0", "+1", "01", "00", "-01", "--1", " 1", "1 ", "1.0", "1_0", "1e3", "0x1")
   expect parse_integer(text) is none
 }

@@ -4,6 +4,7 @@ import io
 import sim
 import system { FakeDisk, FakeStdin }
 import server/scenarios { CommandResult, run_command, start_command, write_file }
+import ./runs/examples { sales_at }
 import ./samples { header }
 
 // Runs the tool on a machine where `input` is both standard input and the file sales.csv.
@@ -23,16 +24,6 @@ pub fn expect_failure(outcome: CommandResult, exit_code: Int, code: Str) {
   expect outcome.exit_code == exit_code and outcome.stdout == ""
   expect outcome.stderr.starts_with(code)
   expect outcome.stderr.count("\n") == 1 and outcome.stderr.ends_with("\n")
-}
-
-// An input in which each sale has a price of 100000 and this assessed value.
-fn even_sales(count: Int, assessed: Int) -> Text {
-  var input: Text = header
-  for n in 0..count {
-    input.add("s{n.zero_pad(4)},N,2024-01-01,100000,{assessed}\n")
-  }
-
-  input
 }
 
 // Runs the tool on a file that's overwritten just before the tool's nth file operation. Returns
@@ -70,8 +61,9 @@ test "output that can't be written exits with 3" with scenarios {
 }
 
 test "a new export that's copied over the file isn't mixed with the old one" with scenarios {
-  outcome =
-    run_overwritten(even_sales(200, 100_000), even_sales(240, 200_000), each(1..=12)) else return
+  before = sales_at("2024-01-01", 100_000, [("N", List.filled(200, 100_000))])
+  after = sales_at("2024-01-01", 100_000, [("N", List.filled(240, 200_000))])
+  outcome = run_overwritten(before, after, each(1..=12)) else return
   if outcome.exit_code == 0 {
     old_line = "N,200,0,200,1.0000,0.00,1.000,low,neutral"
     new_line = "N,240,0,240,2.0000,0.00,1.000,low,neutral"
@@ -88,8 +80,10 @@ test "however and whenever the file changes, a run studies one version of it or 
   lost_bytes: u8?,
 ) with scenarios {
   // So it may grow, shrink or keep its size, with the old sales or others, and may end mid-line.
-  before = even_sales(count, 100_000)
-  var after = even_sales(other_count else count, if is_reassessed { 200_000 } else { 100_000 })
+  before = sales_at("2024-01-01", 100_000, [("N", List.filled(count, 100_000))])
+  assessed = if is_reassessed { 200_000 } else { 100_000 }
+  var after =
+    sales_at("2024-01-01", 100_000, [("N", List.filled(other_count else count, assessed))])
   after.truncate(max(after.size - (lost_bytes else 0), 0))
   undisturbed = [before, after].map(input => run_tool("--date 2024-01-01 sales.csv", input))
 
@@ -103,7 +97,7 @@ test "however and whenever the file changes, a run studies one version of it or 
 }
 
 // A scenario can't redirect standard input from a file, so this calls the reader itself.
-test "a file on standard input is refused if it changes, too"
+test "a file on standard input is refused if it changes"
     with Fs, Disk, FileInfo, FileControl = FakeDisk.new(), Stdin = FakeStdin.new([]) {
   io.save("sales.csv", header)
   Stdin.open_file.answer_next(:ok(io.open("sales.csv").into_handle()))

@@ -17,7 +17,7 @@ test "arguments come in any order" {
   expect options.output is :trimmed_list and options.file is not none
 }
 
-test "the other end of each range is allowed, and a dash is standard input" {
+test "the highest --rate and the lowest --min and --cod are allowed, and - is standard input" {
   options = parse_line("- --date 2024-01-01 --rate 500 --trim none --min 1 --cod 5")
   expect (options.rate, options.trim.t, options.minimum, options.cod_limit) == (500, 0, 1, 5)
   expect options.file is none
@@ -46,7 +46,7 @@ test "the limits may be anywhere from 0 to 1000, before or after --trim" {
     == Trim { t: 6, limits: Limits { low, high } }
 }
 
-test "any other limits are refused, even with --trim none" {
+test "limits that are malformed, out of range or out of order are refused, even with --trim none" {
   values = [
     "100,100", "200,50", "0,0", "0,1001", "-1,200", "-0,200", "00,200", "050,200", "50,0200",
     "+50,200", "50,+200", "50.0,200", "50", "50,", ",200", ",", "50,200,", "50,,200", "50,100,200",

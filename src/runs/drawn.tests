@@ -74,7 +74,7 @@ test "runs with odd or bad lines match the model's" (seed: u64) with scenarios {
   expect_as_modeled(samples.draw_untidy(seed))
 }
 
-test "so do the samples that are known to reach the rare cases" with scenarios {
+test "the samples that are known to reach the rare cases match the model's" with scenarios {
   seed = u64(each(0..samples.known_count))
   expect_as_modeled(samples.draw(seed))
   expect_as_modeled(samples.draw_near_law(seed))
@@ -82,7 +82,7 @@ test "so do the samples that are known to reach the rare cases" with scenarios {
   expect_as_modeled(samples.draw_within_caps(seed))
 }
 
-test "and those that are known to reach every failure" with scenarios {
+test "the samples that are known to reach every failure match the model's" with scenarios {
   expect_as_modeled(samples.draw_untidy(u64(each(0..samples.known_untidy_count))))
 }
 

@@ -1,4 +1,4 @@
-// What the worked examples share.
+// The headers and inputs that the worked examples share.
 import /src/samples { header }
 
 pub const report_header = "neighborhood,sales,trimmed,used,median,cod,prd,uniformity,equity\n"

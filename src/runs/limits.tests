@@ -51,7 +51,7 @@ test "the limits judge the ratio to the adjusted price" with scenarios {
     == CommandResult { stdout: list_header + "a1,A,112000,0.480000\n" }
 }
 
-test "the fences are as before, and a sale that's beyond a limit too is listed once"
+test "with limits the fences still trim, and a sale that's beyond both is listed once"
     with scenarios {
   input = sales_at("2024-01-15", 100_000, [
     ("A", List.filled(7, 100_000) + [110_000, 125_000, 300_000]),

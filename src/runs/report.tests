@@ -30,7 +30,7 @@ test "an outlier in a file is trimmed" with scenarios {
   expect run_tool("--date 2024-01-01 sales.csv", one_outlier) == CommandResult { stdout }
 }
 
-test "at factor 3 it's on the fence, and stays" with scenarios {
+test "with --trim 3, a ratio that's exactly on the wider fence stays" with scenarios {
   stdout = report_header + """
     B,6,0,6,1.0000,16.67,1.000,uneven,neutral
     *,6,0,6,1.0000,16.67,1.000,uneven,neutral
@@ -55,7 +55,7 @@ test "prices are adjusted, and a suppressed neighborhood still counts in the poo
   expect run_tool("--date 2024-01-01 --rate 100 --min 2", input) == CommandResult { stdout }
 }
 
-test "no sales are suppressed" with scenarios {
+test "an input with no sales gives a suppressed line for *" with scenarios {
   stdout = report_header + "*,0,0,0,-,-,-,suppressed,suppressed\n"
   expect run_tool("--date 2024-01-01", header) == CommandResult { stdout }
 }
@@ -70,7 +70,7 @@ test "CRLF, empty lines and quotes are read" with scenarios {
   expect run_tool("--date 2024-01-01 --min 1 -", input) == CommandResult { stdout }
 }
 
-test "quoted header fields, byte order, and a COD on or just over --cod" with scenarios {
+test "neighborhoods are in byte order, and only a COD over --cod is uneven" with scenarios {
   input = concat([
     [0xEF, 0xBB, 0xBF],
     """
