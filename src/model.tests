@@ -4,7 +4,8 @@ import big { Integer }
 
 pub data Row { id: Text, neighborhood: Text, year: Int, month: Int, price: Int, assessed: Int }
 
-// The year and the month are the valuation date's, and the limits are LOW and HIGH.
+// The year and the month are the valuation date's, t is R6's or 0 for `--trim none`, and the limits
+// are LOW and HIGH.
 pub data Choices {
   year: Int,
   month: Int,
@@ -16,12 +17,20 @@ pub data Choices {
 }
 
 // The values of --level, --tolerance and --confidence.
-pub data Law { n: Int, t: Int, confidence: Int }
+pub data Law { level: Int, tolerance: Int, confidence: Int }
 
-// How standard error starts, for input that's refused. Where it names sales, this is all of it.
-pub data Failure { start: Text }
+// Why input is refused. Each code is spelled as in SPEC.md.
+pub type Failure =
+  | header(code: Text)
+  | sale(line: Int, code: Text)
+  | beyond_limits(lines: List<Int>)
 
-fn bad_line(line: Int, code: Str) -> Failure { Failure { start: "line {line}: {code}\n" } }
+pub fn Failure.code(self) -> Str {
+  match self {
+    :header(code) | :sale(_, code) => code
+    :beyond_limits(_) => "beyond-limits"
+  }
+}
 
 pub data Measured { line: Int, row: Row, adjusted: i128, r: i128 }
 
@@ -42,10 +51,10 @@ fn product(factors: [i128]) -> Integer {
 pub fn measure(line: Int, row: Row, choices: Choices) -> Measured {
   months = (12 * choices.year + choices.month) - (12 * row.year + row.month)
   adjusted = round(i128(row.price) * (10_000 + choices.rate * months), 10_000)
-  if adjusted < 1 { fail bad_line(line, "bad-adjusted") }
+  if adjusted < 1 { fail Failure.sale(line, "bad-adjusted") }
 
   r = round(1_000_000 * i128(row.assessed), adjusted)
-  if r == 0 { fail bad_line(line, "bad-ratio") }
+  if r == 0 { fail Failure.sale(line, "bad-ratio") }
   Measured { line, row, adjusted, r }
 }
 
@@ -100,9 +109,9 @@ fn is_date(field: [u8]) -> Bool {
 const columns: List<Text> = ["id", "neighborhood", "date", "price", "assessed"]
 
 fn row_of(line: Int, fields: [[u8]]) -> Row {
-  if fields.size != 5 { fail bad_line(line, "field-count") }
+  if fields.size != 5 { fail Failure.sale(line, "field-count") }
   for at, field in fields {
-    if field.is_empty() { fail bad_line(line, "missing-{columns[at]}") }
+    if field.is_empty() { fail Failure.sale(line, "missing-{columns[at]}") }
     is_valid = if at < 2 {
       is_name(field)
     } else if at == 2 {
@@ -111,7 +120,7 @@ fn row_of(line: Int, fields: [[u8]]) -> Row {
       is_amount(field)
     }
 
-    if not is_valid { fail bad_line(line, "bad-{columns[at]}") }
+    if not is_valid { fail Failure.sale(line, "bad-{columns[at]}") }
   }
 
   Row {
@@ -126,24 +135,34 @@ fn row_of(line: Int, fields: [[u8]]) -> Row {
 
 fn read(input: [u8], choices: Choices) -> List<Measured> {
   lines = numbered_lines(input)
-  if lines.is_empty() { fail Failure { start: "missing-header: " } }
-  if lines[0].1.map(field => field.utf8_lossy()) != columns {
-    fail Failure { start: "bad-header: " }
-  }
+  if lines.is_empty() { fail Failure.header("missing-header") }
+  if lines[0].1.map(field => field.utf8_lossy()) != columns { fail Failure.header("bad-header") }
 
   var sales = List<Measured>()
   for (line, fields) in lines[1..] {
     row = row_of(line, fields)
-    if sales.any(sale => sale.row.id == row.id) { fail bad_line(line, "repeated-id") }
+    if sales.any(sale => sale.row.id == row.id) { fail Failure.sale(line, "repeated-id") }
     sales.push(measure(line, row, choices))
   }
 
-  beyond = sales.filter(sale => is_beyond_limits(sale, choices))
-  named = beyond.filter(sale => count_neighbors(sale, beyond) > count_neighbors(sale, sales) / 5)
-  if choices.t != 0 and named.size > 0 {
-    fail Failure { start: named.map(sale => bad_line(sale.line, "beyond-limits").start).join("") }
-  }
+  sales
+}
 
+// The lines that R19 names.
+fn refused_lines(sales: [Measured], choices: Choices) -> List<Int> {
+  if choices.t == 0 { return [] }
+
+  beyond = sales.filter(sale => is_beyond_limits(sale, choices))
+  beyond
+    .filter(sale => count_neighbors(sale, beyond) > count_neighbors(sale, sales) / 5)
+    .map(sale => sale.line)
+}
+
+// The sales that every output starts from, unless the input or R19 fails the run.
+fn accepted_sales(input: [u8], choices: Choices) -> List<Measured> {
+  sales = read(input, choices)
+  refused = refused_lines(sales, choices)
+  if refused.size > 0 { fail Failure.beyond_limits(refused) }
   sales
 }
 
@@ -227,7 +246,7 @@ fn line_for(name: Str, sales: [Measured], used: [Measured], choices: Choices) ->
 }
 
 pub fn report(input: [u8], choices: Choices) -> Text {
-  sales = read(input, choices)
+  sales = accepted_sales(input, choices)
   trimmed = trimmed_lines(sales, choices)
   used = sales.filter(sale => not trimmed.has(sale.line))
   var text = "neighborhood,sales,trimmed,used,median,cod,prd,uniformity,equity\n"
@@ -241,7 +260,7 @@ pub fn report(input: [u8], choices: Choices) -> Text {
 }
 
 pub fn trimmed_list(input: [u8], choices: Choices) -> Text {
-  sales = read(input, choices)
+  sales = accepted_sales(input, choices)
   trimmed = trimmed_lines(sales, choices)
   var text = "id,neighborhood,adjusted,ratio\n"
   for sale in sales.filter(each_sale => trimmed.has(each_sale.line)) {
@@ -268,7 +287,7 @@ fn bounds(used: [Measured], confidence: Int) -> (i128, i128)? {
 }
 
 fn level_of(lower: i128, upper: i128, law: Law) -> Str {
-  (start, end) = (law.n * (100 - law.t), law.n * (100 + law.t))
+  (start, end) = (law.level * (100 - law.tolerance), law.level * (100 + law.tolerance))
   if upper < start { return "low" }
   if lower > end { return "high" }
   if [lower, upper].all(bound => start <= bound <= end) { "within" } else { "unsure" }
@@ -291,7 +310,7 @@ fn level_columns(used: [Measured], pool: [Measured], min: Int, law: Law) -> List
   (lower, upper) = bounds(used, law.confidence) else return ["-", "-", "unsure", "unsure", "-"]
   level = level_of(lower, upper, law)
   relative = relative_of(lower, upper, round(m2(pool), 200))
-  factor = decimal(round(200_000_000 * law.n, m2(used)), 4)
+  factor = decimal(round(200_000_000 * law.level, m2(used)), 4)
   [
     decimal(lower, 4),
     decimal(upper, 4),
@@ -302,7 +321,7 @@ fn level_columns(used: [Measured], pool: [Measured], min: Int, law: Law) -> List
 }
 
 pub fn level_report(input: [u8], choices: Choices, law: Law) -> Text {
-  sales = read(input, choices)
+  sales = accepted_sales(input, choices)
   trimmed = trimmed_lines(sales, choices)
   pool = sales.filter(sale => not trimmed.has(sale.line))
   var text = "neighborhood,sales,trimmed,used,median,lower,upper,level,relative,factor\n"

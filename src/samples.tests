@@ -37,14 +37,14 @@ pub table Factor | text: Str | t: Int {
 // Half the levels are near the ratios of ordinary sales, so that every verdict is common.
 pub fn random_law(edit rng: random.Rng) -> model.Law {
   model.Law {
-    n: between(edit rng, one_of(edit rng, [1, 85]), 100),
-    t: between(edit rng, 1, one_of(edit rng, [10, 50])),
+    level: between(edit rng, one_of(edit rng, [1, 85]), 100),
+    tolerance: between(edit rng, 1, one_of(edit rng, [10, 50])),
     confidence: one_of(edit rng, [90, 95]),
   }
 }
 
 pub fn arguments_of(law: model.Law) -> Text {
-  "--level {law.n} --tolerance {law.t} --confidence {law.confidence}"
+  "--level {law.level} --tolerance {law.tolerance} --confidence {law.confidence}"
 }
 
 // One run. `arguments` spells out `choices`, and `law` is for the level report.
@@ -130,7 +130,7 @@ test "the known samples reach each refusal, each verdict, long lists and huge fi
   var outputs = "", most_trimmed = 0
   for seed in 0..known_count {
     sample = draw(u64(seed))
-    outputs += (model.report(sample.input, sample.choices) catch failure { failure.start })
+    outputs += (model.report(sample.input, sample.choices) catch failure { "{failure.code()}\n" })
     trimmed = model.trimmed_list(sample.input, sample.choices) catch _ { "" }
     most_trimmed = max(most_trimmed, trimmed.count("\n") - 1)
   }
@@ -162,7 +162,7 @@ pub fn draw_near_law(seed: u64) -> Sample {
         year: sample.choices.year,
         month: sample.choices.month,
         price: 1_000_000,
-        assessed: 100 * sample.law.n * percent + one_of(edit rng, [-51, -50, 0, 49, 50]),
+        assessed: 100 * sample.law.level * percent + one_of(edit rng, [-51, -50, 0, 49, 50]),
       })
     }
   }
@@ -231,23 +231,17 @@ pub fn draw_near_limits(seed: u64) -> Sample {
 // The same, less one refused sale at a time until it's accepted. That leaves many caps just full.
 pub fn draw_within_caps(seed: u64) -> Sample {
   var sample = draw_near_limits(seed)
-  while named_lines(sample).first() is some(number) { sample = without_lines(sample, [number]) }
+  while refused_lines(sample).first() is some(number) { sample = without_lines(sample, [number]) }
   sample
 }
 
-fn named_lines(sample: Sample) -> List<Int> {
-  _ = model.trimmed_list(sample.input, sample.choices) catch failure {
-    return beyond_limits_in(failure.start)
-  }
-
-  []
+fn refused_lines(sample: Sample) -> List<Int> {
+  if failure_of(sample) is some(:beyond_limits(lines)) { lines } else { [] }
 }
 
-// The line numbers that a message refuses as beyond the limits.
-pub fn beyond_limits_in(message: Str) -> List<Int> {
-  message.lines().filter_map(
-    line => (try (try line.strip_prefix("line ")).strip_suffix(": beyond-limits")).to_int()
-  )
+fn failure_of(sample: Sample) -> model.Failure? {
+  _ = model.trimmed_list(sample.input, sample.choices) catch failure { return failure }
+  none
 }
 
 pub fn without_lines(sample: Sample, numbers: [Int]) -> Sample {
@@ -263,7 +257,7 @@ test "with trimming on, most of the known samples near the limits are refused" {
   trimming = List
     .filled_by(known_count, seed => draw_near_limits(u64(seed)))
     .filter(sample => sample.choices.t != 0)
-  expect trimming.count(sample => named_lines(sample).size > 0) > trimming.size / 2
+  expect trimming.count(sample => refused_lines(sample).size > 0) > trimming.size / 2
 }
 
 test "in most of the known samples within the caps, the limits change what's trimmed" {
@@ -328,9 +322,9 @@ pub const known_untidy_count = 300
 test "the known untidy samples reach every failure of the input, and some succeed" {
   var codes = Set<Text>()
   for seed in 0..known_untidy_count {
-    sample = draw_untidy(u64(seed))
-    start = model.report(sample.input, sample.choices) catch failure { failure.start }
-    codes.add(if start.starts_with("neighborhood,") { "success" } else { code_in(start) })
+    codes.add(
+      if failure_of(draw_untidy(u64(seed))) is some(failure) { failure.code() } else { "success" }
+    )
   }
 
   expect codes.keys().sorted().join(" ")
@@ -340,5 +334,3 @@ test "the known untidy samples reach every failure of the input, and some succee
       "missing-price repeated-id success",
     ].join(" ")
 }
-
-fn code_in(start: Str) -> Text { (start.words().last() else never).trim_suffix(":") }

@@ -15,21 +15,29 @@ fn expect_as_modeled(sample: Sample) {
   judged = run_tool("{sample.arguments} {arguments_of(sample.law)}", sample.input)
   report = model.report(sample.input, sample.choices) catch failure {
     expect listed == reported and judged == reported
-    named = samples.beyond_limits_in(failure.start)
-    if named.is_empty() { return expect_failure(reported, 1, failure.start) }
-
-    expect reported == CommandResult { exit_code: 1, stderr: failure.start }
-
-    // P14. Removing the named lines cures it.
-    cured = samples.without_lines(sample, named)
-    expect run_tool(cured.arguments, cured.input).exit_code == 0
-    return expect_as_modeled(cured)
+    return expect_refused(sample, reported, failure)
   }
 
   expect reported == CommandResult { stdout: report }
   expect listed == CommandResult { stdout: model.trimmed_list(sample.input, sample.choices) }
   expect judged
     == CommandResult { stdout: model.level_report(sample.input, sample.choices, sample.law) }
+}
+
+fn expect_refused(sample: Sample, outcome: CommandResult, failure: model.Failure) {
+  match failure {
+    :header(code) => expect_failure(outcome, 1, "{code}: ")
+    :sale(line, code) => expect_failure(outcome, 1, "line {line}: {code}\n")
+    :beyond_limits(lines) => {
+      stderr = lines.map(line => "line {line}: beyond-limits\n").join("")
+      expect outcome == CommandResult { exit_code: 1, stderr }
+
+      // P14. Removing the named lines cures it.
+      cured = samples.without_lines(sample, lines)
+      expect run_tool(cured.arguments, cured.input).exit_code == 0
+      expect_as_modeled(cured)
+    }
+  }
 }
 
 test "all three outputs match the model's" (
