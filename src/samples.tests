@@ -4,38 +4,39 @@ import ./model
 
 pub const header = "id,neighborhood,date,price,assessed\n"
 
-// Most sales are alike, so that there are outliers on both sides, ties among them, and often more
-// of them than the cap.
-pub fn random_rows(edit rng: random.Rng) -> List<model.Row> {
-  names = ["b", "B", "B", "B", "a-1", "a-1"]
-  assessments =
-    List.filled(6, 100_000) + [50_000, 150_000, 60_000 + rng.below(80_000), 1 + rng.below(999_999)]
-  is_varied = rng.below(2) == 0
-  List.filled_by(rng.below(40), index => model.Row {
-    id: "s{100 - index}",
-    neighborhood: names[rng.below(names.size)],
-    year: if is_varied { 2023 + rng.below(2) } else { 2023 },
-    month: if is_varied { 1 + rng.below(12) } else { 12 },
-    price: if is_varied { 90_000 + rng.below(20_000) } else { 100_000 },
-    assessed: assessments[rng.below(assessments.size)],
-  })
+// One run. `day` is the valuation date's, which no rule uses, and `law` is for the level report.
+pub data Sample { choices: model.Choices, day: Int, law: model.Law, input: List<u8> }
+
+// The command line for the report.
+pub fn Sample.arguments(self) -> Text {
+  model.Choices { year, month, rate, t, min, cod, limits } = @choices
+  date = "{year}-{month.zero_pad(2)}-{@day.zero_pad(2)}"
+  arguments = "--date {date} --rate {rate} --trim {trim_value(t)} --min {min} --cod {cod}"
+  if limits is some((low, high)) { "{arguments} --limits {low},{high}" } else { arguments }
 }
 
-pub fn input_of(rows: [model.Row]) -> Text {
+pub fn Sample.level_arguments(self) -> Text {
+  model.Law { level, tolerance, confidence } = @law
+  "{@arguments()} --level {level} --tolerance {tolerance} --confidence {confidence}"
+}
+
+table trim_value(t: Int) -> Str {
+  0    => "none"
+  3    => "1.5"
+  else => "3"
+}
+
+fn input_of(rows: [model.Row]) -> List<u8> {
   lines = rows.map(
     row => "{row.id},{row.neighborhood},{row.year}-{row.month.zero_pad(2)}-28,{row.price},{row.assessed}\n"
   )
-  header + lines.join("")
+  concat([header, lines.join("")])
 }
 
-pub table Factor | text: Str | t: Int {
-  off            | "none"    | 0
-  inner          | "1.5"     | 3
-  outer          | "3"       | 6
-}
+fn random_t(edit rng: random.Rng) -> Int { one_of(edit rng, [0, 3, 6]) }
 
 // Half the levels are near the ratios of ordinary sales, so that every verdict is common.
-pub fn random_law(edit rng: random.Rng) -> model.Law {
+fn random_law(edit rng: random.Rng) -> model.Law {
   model.Law {
     level: between(edit rng, one_of(edit rng, [1, 85]), 100),
     tolerance: between(edit rng, 1, one_of(edit rng, [10, 50])),
@@ -43,22 +44,48 @@ pub fn random_law(edit rng: random.Rng) -> model.Law {
   }
 }
 
-pub fn arguments_of(law: model.Law) -> Text {
-  "--level {law.level} --tolerance {law.tolerance} --confidence {law.confidence}"
+// Most sales are alike, so that there are outliers on both sides, ties among them, and often more
+// of them than the cap. The dates are close together, so no sale is refused.
+pub fn draw_with_ties(seed: u64) -> Sample {
+  var rng = random.new(seed)
+  names = ["b", "B", "B", "B", "a-1", "a-1"]
+  assessments =
+    List.filled(6, 100_000) + [50_000, 150_000, 60_000 + rng.below(80_000), 1 + rng.below(999_999)]
+  is_varied = rng.below(2) == 0
+  rows = List.filled_by(rng.below(40), index => model.Row {
+    id: "s{100 - index}",
+    neighborhood: names[rng.below(names.size)],
+    year: if is_varied { 2023 + rng.below(2) } else { 2023 },
+    month: if is_varied { 1 + rng.below(12) } else { 12 },
+    price: if is_varied { 90_000 + rng.below(20_000) } else { 100_000 },
+    assessed: assessments[rng.below(assessments.size)],
+  })
+
+  choices = model.Choices {
+    year: 2024,
+    month: 1,
+    rate: random_rate(edit rng),
+    t: random_t(edit rng),
+    min: between(edit rng, 1, 8),
+    cod: between(edit rng, 5, 100),
+  }
+
+  Sample { choices, day: 15, law: random_law(edit rng), input: input_of(rows) }
 }
 
-// One run. `arguments` spells out `choices`, and `law` is for the level report.
-pub data Sample { arguments: Text, choices: model.Choices, law: model.Law, input: List<u8> }
+// Half the rates are 0 or nearly so.
+fn random_rate(edit rng: random.Rng) -> Int {
+  between(edit rng, -500, 500) / one_of(edit rng, [1, 1, 100, 1000])
+}
 
 // Draws from all the dates, rates and amounts that SPEC.md allows.
 pub fn draw(seed: u64) -> Sample {
   var rng = random.new(seed)
-  factor = one_of(edit rng, Factor.all)
   choices = model.Choices {
+    t: random_t(edit rng),
     year: between(edit rng, 1900, 2199),
     month: between(edit rng, 1, 12),
-    rate: between(edit rng, -500, 500) / one_of(edit rng, [1, 1, 100, 1000]),
-    t: factor.t,
+    rate: random_rate(edit rng),
     min: between(edit rng, 1, one_of(edit rng, [3, 3, 100])),
     cod: between(edit rng, 5, 100),
   }
@@ -71,11 +98,21 @@ pub fn draw(seed: u64) -> Sample {
   // With such dates and amounts, nearly every run would otherwise end at a refused sale.
   if rng.below(4) > 0 { rows.retain(row => is_accepted(row, choices)) }
 
-  date = "{choices.year}-{choices.month.zero_pad(2)}-{between(edit rng, 1, 28).zero_pad(2)}"
-  limits = "--min {choices.min} --cod {choices.cod}"
-  arguments = "--date {date} --rate {choices.rate} --trim {factor.text} {limits}"
-  Sample { arguments, choices, law: random_law(edit rng), input: input_of(rows).into_bytes() }
+  Sample {
+    choices,
+    day: between(edit rng, 1, 28),
+    law: random_law(edit rng),
+    input: input_of(rows),
+  }
 }
+
+// The generators below start from `draw(seed)`, and then add limits or replace the input. With the
+// same seed they'd get draw's numbers again, and what they chose would follow from what it did. So
+// each of those jobs makes another seed from it. Any two that differ from it and each other would
+// do.
+fn rng_for_limits(seed: u64) -> random.Rng { random.new(seed +% 1) }
+
+fn rng_for_input(seed: u64) -> random.Rng { random.new(~seed) }
 
 // Byte order differs here from alphabetical and numerical order, and some names begin others.
 const neighborhoods: List<Text> = [
@@ -150,7 +187,7 @@ test "the known samples reach each refusal, each verdict, long lists and huge fi
 // just beside whole percents of that, so that bounds often fall on the ends of a band.
 pub fn draw_near_law(seed: u64) -> Sample {
   sample = draw(seed)
-  var rng = random.new(~seed)
+  var rng = rng_for_input(seed)
   var rows = List<model.Row>()
   for neighborhood in neighborhoods {
     center = between(edit rng, 88, 112)
@@ -167,7 +204,7 @@ pub fn draw_near_law(seed: u64) -> Sample {
     }
   }
 
-  Sample { ..sample, input: input_of(rows).into_bytes() }
+  Sample { ..sample, input: input_of(rows) }
 }
 
 test "the known samples reach each verdict of the level report, and extreme factors" {
@@ -191,14 +228,10 @@ test "the known samples reach each verdict of the level report, and extreme fact
 
 // The same run, with any limits that SPEC.md allows. Often they're on both sides of 100.
 pub fn with_limits(sample: Sample, seed: u64) -> Sample {
-  var rng = random.new(seed +% 1)
+  var rng = rng_for_limits(seed)
   low = between(edit rng, 0, one_of(edit rng, [99, 99, 999]))
   high = between(edit rng, low + 1, min(low + one_of(edit rng, [150, 1000]), 1000))
-  Sample {
-    ..sample,
-    arguments: "{sample.arguments} --limits {low},{high}",
-    choices: model.Choices { ..sample.choices, limits: (low, high) },
-  }
+  Sample { ..sample, choices: model.Choices { ..sample.choices, limits: (low, high) } }
 }
 
 // Most of a neighborhood's ratios are alike, and the rest are on a limit or a millionth beside it.
@@ -206,7 +239,7 @@ pub fn with_limits(sample: Sample, seed: u64) -> Sample {
 pub fn draw_near_limits(seed: u64) -> Sample {
   sample = with_limits(draw(seed), seed)
   (low, high) = sample.choices.limits else never
-  var rng = random.new(~seed)
+  var rng = rng_for_input(seed)
   var rows = List<model.Row>()
   for neighborhood in neighborhoods {
     usual = 10_000 * between(edit rng, low, high)
@@ -225,7 +258,7 @@ pub fn draw_near_limits(seed: u64) -> Sample {
   }
 
   rng.shuffle(edit rows)
-  Sample { ..sample, input: input_of(rows).into_bytes() }
+  Sample { ..sample, input: input_of(rows) }
 }
 
 // The same, less one refused sale at a time until it's accepted. That leaves many caps just full.
@@ -242,6 +275,14 @@ fn refused_lines(sample: Sample) -> List<Int> {
 fn failure_of(sample: Sample) -> model.Failure? {
   _ = model.trimmed_list(sample.input, sample.choices) catch failure { return failure }
   none
+}
+
+// The same run, with its sales in another order.
+pub fn shuffled(sample: Sample, seed: u64) -> Sample {
+  var rng = rng_for_input(seed)
+  var lines = sample.input.trim_end().split('\n').list()
+  rng.shuffle(edit lines[1..])
+  Sample { ..sample, input: concat([lines.join("\n"), "\n"]) }
 }
 
 pub fn without_lines(sample: Sample, numbers: [Int]) -> Sample {
@@ -274,7 +315,7 @@ test "in most of the known samples within the caps, the limits change what's tri
 // The first lines of a sample, with quotes, CRLFs and empty lines, and most often with mistakes.
 pub fn draw_untidy(seed: u64) -> Sample {
   sample = draw(seed)
-  var rng = random.new(~seed)
+  var rng = rng_for_input(seed)
   var lines = List<List<List<u8>>>()
   for line in sample.input.trim_end().split('\n').list().first_items(rng.below(16)) {
     lines.push(line.split(',').map(field => copy field))

@@ -1,18 +1,13 @@
 // Runs on generated input, most of which are compared with the model.
-import random
 import server/scenarios { CommandResult }
 import /src/main { expect_failure, run_tool }
 import /src/model
-import /src/samples { Factor, Sample, arguments_of, input_of, random_law, random_rows }
-
-type SmallMinimum = Int where 1 <= it <= 8
-type AnyRate = Int where -500 <= it <= 500
-type AnyCod = Int where 5 <= it <= 100
+import /src/samples { Sample }
 
 fn expect_as_modeled(sample: Sample) {
-  reported = run_tool(sample.arguments, sample.input)
-  listed = run_tool("{sample.arguments} --trimmed", sample.input)
-  judged = run_tool("{sample.arguments} {arguments_of(sample.law)}", sample.input)
+  reported = run_tool(sample.arguments(), sample.input)
+  listed = run_tool("{sample.arguments()} --trimmed", sample.input)
+  judged = run_tool(sample.level_arguments(), sample.input)
   report = model.report(sample.input, sample.choices) catch failure {
     expect listed == reported and judged == reported
     return expect_refused(sample, reported, failure)
@@ -34,31 +29,16 @@ fn expect_refused(sample: Sample, outcome: CommandResult, failure: model.Failure
 
       // P14. Removing the named lines cures it.
       cured = samples.without_lines(sample, lines)
-      expect run_tool(cured.arguments, cured.input).exit_code == 0
+      expect run_tool(cured.arguments(), cured.input).exit_code == 0
       expect_as_modeled(cured)
     }
   }
 }
 
-test "all three outputs match the model's" (
-  seed: u64,
-  rate: AnyRate,
-  factor: Factor,
-  min: SmallMinimum,
-  cod: AnyCod,
-) with scenarios {
-  var rng = random.new(seed)
-  rows = random_rows(edit rng)
-  choices = model.Choices { year: 2024, month: 1, rate, t: factor.t, min, cod }
-  arguments = "--date 2024-01-15 --rate {rate} --trim {factor.text} --min {min} --cod {cod}"
-  expect run_tool(arguments, input_of(rows))
-    == CommandResult { stdout: model.report(input_of(rows), choices) }
-  expect run_tool("{arguments} --trimmed", input_of(rows))
-    == CommandResult { stdout: model.trimmed_list(input_of(rows), choices) }
-
-  law = random_law(edit rng)
-  expect run_tool("{arguments} {arguments_of(law)}", input_of(rows))
-    == CommandResult { stdout: model.level_report(input_of(rows), choices, law) }
+test "runs with tied outliers succeed, and match the model's" (seed: u64) with scenarios {
+  sample = samples.draw_with_ties(seed)
+  expect model.report(sample.input, sample.choices) succeeds
+  expect_as_modeled(sample)
 }
 
 test "runs with any dates and amounts match the model's" (seed: u64) with scenarios {
@@ -94,11 +74,9 @@ test "the samples that are known to reach every failure match the model's" with 
   expect_as_modeled(samples.draw_untidy(u64(each(0..samples.known_untidy_count))))
 }
 
-test "P5: the counts add up, across each line and down each column" (seed: u64, factor: Factor)
-    with scenarios {
-  var rng = random.new(seed)
-  rows = random_rows(edit rng)
-  report = run_tool("--date 2024-01-15 --trim {factor.text}", input_of(rows)).stdout
+test "P5: the counts add up, across each line and down each column" (seed: u64) with scenarios {
+  sample = samples.draw_with_ties(seed)
+  report = run_tool(sample.arguments(), sample.input).stdout
   counts = report.lines()[1..]
     .map(line => line.split(',').list()[1..4].map(field => field.to_int() else never))
   for line in counts { expect line[0] == line[1] + line[2] }
@@ -108,17 +86,15 @@ test "P5: the counts add up, across each line and down each column" (seed: u64, 
     expect counts[last][column] == counts[..last].sum(line => line[column])
   }
 
-  expect counts[last][0] == rows.size
+  expect counts[last][0] == sample.input.count(byte => byte == '\n') - 1  // One line is the header.
 }
 
-test "P6: with no trimming, the order of the sales makes no difference" (seed: u64, rate: AnyRate)
-    with scenarios {
-  var rng = random.new(seed)
-  var rows = random_rows(edit rng)
-  arguments = "--date 2024-01-15 --trim none --min 2 --rate {rate} {each("", "--level 90")}"
-  before = run_tool(arguments, input_of(rows))
+test "P6: with no trimming, the order of the sales makes no difference" (seed: u64) with scenarios {
+  var sample = samples.draw_with_ties(seed)
+  sample.choices.t = 0
+  sample.choices.min = 2
+  arguments = each(sample.arguments(), sample.level_arguments())
+  before = run_tool(arguments, sample.input)
   expect before.exit_code == 0
-
-  rng.shuffle(edit rows)
-  expect run_tool(arguments, input_of(rows)) == before
+  expect run_tool(arguments, samples.shuffled(sample, seed).input) == before
 }
