@@ -107,9 +107,8 @@ pub fn draw(seed: u64) -> Sample {
 }
 
 // The generators below start from `draw(seed)`, and then add limits or replace the input. With the
-// same seed they'd get draw's numbers again, and what they chose would follow from what it did. So
-// each of those jobs makes another seed from it. Any two that differ from it and each other would
-// do.
+// same seed they'd get draw's numbers again, and their choices would be tied to its choices. So
+// each of those two jobs has its own seed. All that matters is that the three seeds differ.
 fn rng_for_limits(seed: u64) -> random.Rng { random.new(seed +% 1) }
 
 fn rng_for_input(seed: u64) -> random.Rng { random.new(~seed) }
@@ -183,27 +182,47 @@ test "the known samples reach each refusal, each verdict, long lists and huge fi
   expect outputs.lines().any(line => line.split(',').get(5) is some(cod) and cod.size > 20)
 }
 
-// Each neighborhood is assessed at a level of its own, near the legal one. The ratios are at or
-// just beside whole percents of that, so that bounds often fall on the ends of a band.
-pub fn draw_near_law(seed: u64) -> Sample {
-  sample = draw(seed)
-  var rng = rng_for_input(seed)
+// Up to 15 sales in each neighborhood. They're in the valuation month and have a price of a
+// million, so each assessed value is its ratio in millionths. `draw_center` is called once for each
+// neighborhood, and `draw_ratio` is given its answer for each sale there.
+fn clustered_rows(
+  edit rng: random.Rng,
+  choices: model.Choices,
+  draw_center: fn(edit random.Rng) -> Int,
+  draw_ratio: fn(edit random.Rng, Int) -> Int,
+) -> List<model.Row> {
   var rows = List<model.Row>()
   for neighborhood in neighborhoods {
-    center = between(edit rng, 88, 112)
+    center = draw_center(edit rng)
     for _ in 0..rng.below(16) {
-      percent = center + between(edit rng, -2, 2)
       rows.push(model.Row {
         id: "s{rows.size}",
         neighborhood,
-        year: sample.choices.year,
-        month: sample.choices.month,
+        year: choices.year,
+        month: choices.month,
         price: 1_000_000,
-        assessed: 100 * sample.law.level * percent + one_of(edit rng, [-51, -50, 0, 49, 50]),
+        assessed: draw_ratio(edit rng, center),
       })
     }
   }
 
+  rows
+}
+
+// Each neighborhood is assessed at a level of its own, near the legal one. The ratios are at or
+// just beside whole percents of that, so that bounds often fall on the ends of a band.
+pub fn draw_near_law(seed: u64) -> Sample {
+  sample = draw(seed)
+  var source = rng_for_input(seed)
+  rows = clustered_rows(
+    edit source,
+    sample.choices,
+    (edit rng) => between(edit rng, 88, 112),
+    (edit rng, center) => {
+      percent = center + between(edit rng, -2, 2)
+      100 * sample.law.level * percent + one_of(edit rng, [-51, -50, 0, 49, 50])
+    },
+  )
   Sample { ..sample, input: input_of(rows) }
 }
 
@@ -239,25 +258,18 @@ pub fn with_limits(sample: Sample, seed: u64) -> Sample {
 pub fn draw_near_limits(seed: u64) -> Sample {
   sample = with_limits(draw(seed), seed)
   (low, high) = sample.choices.limits else never
-  var rng = rng_for_input(seed)
-  var rows = List<model.Row>()
-  for neighborhood in neighborhoods {
-    usual = 10_000 * between(edit rng, low, high)
-    for _ in 0..rng.below(16) {
+  var source = rng_for_input(seed)
+  var rows = clustered_rows(
+    edit source,
+    sample.choices,
+    (edit rng) => 10_000 * between(edit rng, low, high),
+    (edit rng, usual) => {
       near_limit = 10_000 * one_of(edit rng, [low, high]) + between(edit rng, -1, 1)
       ratio = if rng.below(3) == 0 { near_limit } else { usual }
-      rows.push(model.Row {
-        id: "s{rows.size}",
-        neighborhood,
-        year: sample.choices.year,
-        month: sample.choices.month,
-        price: 1_000_000,
-        assessed: max(ratio, 1),  // A limit may be 0, but a ratio may not.
-      })
-    }
-  }
-
-  rng.shuffle(edit rows)
+      max(ratio, 1)  // A limit may be 0, but a ratio may not.
+    },
+  )
+  source.shuffle(edit rows)
   Sample { ..sample, input: input_of(rows) }
 }
 
