@@ -17,7 +17,7 @@ import ./output_rules {
   report_text, trimmed_list_text,
 }
 import ./sales { Sale }
-import ./study { Area, Study, trimmed_among, used_among }
+import ./study { Area, Study, is_jurisdiction, trimmed_among, used_among }
 import ./summary { Valuation, figures_ignore_order, median_of, summarize }
 import ./verdicts { CodLimit, equity, uniformity }
 
@@ -26,30 +26,16 @@ pub fn report(studied: Study, minimum: Minimum, cod_limit: CodLimit) -> Text {
 
   var text = "neighborhood,sales,trimmed,used,median,cod,prd,uniformity,equity\n"
   spec header = text.bytes
+  spec columns = Columns.measures(cod_limit)
   for index, area in studied.neighborhoods {
-    invariant text
-      == header
-        + neighborhood_lines(studied.neighborhoods[..index], studied, minimum, :measures(cod_limit))
+    invariant text == header + area_lines(studied.neighborhoods[..index], minimum, columns)
 
-    proof area_line_is_about(
-      area,
-      members(studied.sales, area.name.bytes),
-      studied,
-      minimum,
-      :measures(cod_limit),
-    )
     text.add(report_line(area, minimum, cod_limit))
   }
 
   whole = studied.jurisdiction()
-  proof area_line_is_about(
-    whole,
-    range_list(0, studied.sales.size),
-    studied,
-    minimum,
-    :measures(cod_limit),
-  )
   text.add(report_line(whole, minimum, cod_limit))
+  proof report_is_its_lines(studied, whole, minimum, cod_limit)
   text
 }
 
@@ -73,43 +59,34 @@ pub fn level_report(studied: Study, minimum: Minimum, standard: Standard) -> Tex
   whole = studied.jurisdiction()
   pooled = estimate(whole.used, minimum, standard.confidence)
   overall = pooled?.median()
-  spec all = range_list(0, studied.sales.size)
-  proof figures_ignore_order(whole.used, used_among(studied.sales, studied.trim, all))
-  prove if overall is some(median) { median == overall_median(studied) }
-  prove every area in studied.neighborhoods { area.used.size <= whole.used.size }
+  proof overall_is_known(studied, whole, pooled, minimum, standard)
 
   var text = "neighborhood,sales,trimmed,used,median,lower,upper,level,relative,factor\n"
   spec header = text.bytes
   spec columns = Columns.levels(standard, overall_median(studied))
   for index, area in studied.neighborhoods {
-    invariant text
-      == header + neighborhood_lines(studied.neighborhoods[..index], studied, minimum, columns)
+    invariant text == header + area_lines(studied.neighborhoods[..index], minimum, columns)
 
-    own = estimate(area.used, minimum, standard.confidence)
-    relative = relative_word(own, overall)
-    proof relative_word_is_column(
-      area.used,
-      own,
-      minimum,
-      standard,
-      overall,
-      overall_median(studied),
-    )
-    proof level_line_is_area_line(area, own, minimum, standard, relative, overall_median(studied))
-    proof area_line_is_about(
-      area,
-      members(studied.sales, area.name.bytes),
-      studied,
-      minimum,
-      columns,
-    )
-    text.add(level_line(area, own, standard, relative))
+    text.add(neighborhood_level_line(area, minimum, standard, overall))
   }
 
-  proof level_line_is_area_line(whole, pooled, minimum, standard, "-", none)
-  proof area_line_is_about(whole, all, studied, minimum, :levels(standard, none))
   text.add(level_line(whole, pooled, standard, "-"))
+  proof level_report_is_its_lines(studied, whole, pooled, minimum, standard)
   text
+}
+
+fn neighborhood_level_line(
+  area: Area,
+  minimum: Minimum,
+  standard: Standard,
+  overall: PrintedRatio?,
+) -> Text {
+  proved require if area.used.size >= minimum { overall is not none }
+  claim is_level_line(result.bytes, area, minimum, standard, overall)
+
+  own = estimate(area.used, minimum, standard.confidence)
+  proof neighborhood_line_is_area_line(area, own, minimum, standard, overall)
+  level_line(area, own, standard, relative_word(own, overall))
 }
 
 // The jurisdiction pools every neighborhood, so it has a median if any of them does.

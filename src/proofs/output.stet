@@ -1,3 +1,4 @@
+// Why the lines that the code builds from each area make up the text of src/output_rules.stet.
 part of output
 
 // An area's line, from what the area holds.
@@ -7,6 +8,67 @@ spec fn area_line(area: Area, minimum: Int, columns: Columns) -> [u8] {
     + count_columns(area.sale_count, area.trimmed.size, area.used.size)
     + figure_columns(area.used, minimum, columns)
     + "\n"
+}
+
+spec fn area_lines(areas: [Area], minimum: Int, columns: Columns) -> [u8] {
+  areas.flat_map(area => area_line(area, minimum, columns))
+}
+
+proof fn report_is_its_lines(studied: Study, whole: Area, minimum: Int, cod_limit: Int) {
+  require whole.name == "*", is_jurisdiction(whole, studied.sales, studied.trim)
+
+  spec columns = Columns.measures(cod_limit)
+  claim report_text(studied, minimum, cod_limit)
+    == "neighborhood,sales,trimmed,used,median,cod,prd,uniformity,equity\n".bytes
+      + area_lines(studied.neighborhoods, minimum, columns)
+      + area_line(whole, minimum, columns)
+
+  area_lines_are_about(studied, minimum, columns)
+  area_line_is_about(whole, range_list(0, studied.sales.size), studied, minimum, columns)
+}
+
+proof fn level_report_is_its_lines(
+  studied: Study,
+  whole: Area,
+  pooled: Estimate?,
+  minimum: Int,
+  standard: Standard,
+) {
+  require whole.name == "*", is_jurisdiction(whole, studied.sales, studied.trim)
+  require is_estimated(pooled, whole.used, minimum, standard)
+
+  spec columns = Columns.levels(standard, overall_median(studied))
+  claim level_report_text(studied, minimum, standard)
+    == "neighborhood,sales,trimmed,used,median,lower,upper,level,relative,factor\n".bytes
+      + area_lines(studied.neighborhoods, minimum, columns)
+      + level_line(whole, pooled, standard, "-").bytes
+
+  area_lines_are_about(studied, minimum, columns)
+  level_line_is_area_line(whole, pooled, minimum, standard, "-", none)
+  area_line_is_about(
+    whole,
+    range_list(0, studied.sales.size),
+    studied,
+    minimum,
+    :levels(standard, none),
+  )
+}
+
+proof fn area_lines_are_about(studied: Study, minimum: Int, columns: Columns) {
+  claim area_lines(studied.neighborhoods, minimum, columns)
+    == neighborhood_lines(studied.neighborhoods, studied, minimum, columns)
+
+  prove every area in studied.neighborhoods {
+    area_line(area, minimum, columns) == line_about(
+      area.name.bytes,
+      members(studied.sales, area.name.bytes),
+      studied,
+      minimum,
+      columns,
+    )
+  } by {
+    area_line_is_about(area, members(studied.sales, area.name.bytes), studied, minimum, columns)
+  }
 }
 
 // The order of an area's sales doesn't show in its line.
@@ -43,6 +105,68 @@ proof fn ascii_is_a_byte_each(text: [u8]) {
 spec fn is_estimated(own: Estimate?, used: [Valuation], minimum: Int, standard: Standard) -> Bool {
   (own is none) == (used.size < minimum)
     and if own is some(found) { is_estimate_of(found, used, standard.confidence) }
+}
+
+// `*` has the rules' median, and it has one if any neighborhood does.
+proof fn overall_is_known(
+  studied: Study,
+  whole: Area,
+  pooled: Estimate?,
+  minimum: Int,
+  standard: Standard,
+) {
+  require is_jurisdiction(whole, studied.sales, studied.trim)
+  require whole.used.size == studied.neighborhoods.sum(area => area.used.size)
+  require is_estimated(pooled, whole.used, minimum, standard)
+  claim if pooled is some(found) { found.median() == overall_median(studied) }
+  claim every area in studied.neighborhoods {
+    if area.used.size >= minimum { pooled is not none }
+  }
+
+  spec all = range_list(0, studied.sales.size)
+  figures_ignore_order(whole.used, used_among(studied.sales, studied.trim, all))
+  prove every area in studied.neighborhoods { area.used.size <= whole.used.size }
+}
+
+// Whether this is a neighborhood's line in the level report. If `*` has no printed median, the
+// neighborhood is suppressed too, and its line is the same whatever that median is.
+spec fn is_level_line(
+  line: [u8],
+  area: Area,
+  minimum: Int,
+  standard: Standard,
+  overall: PrintedRatio?,
+) -> Bool {
+  every median: Int {
+    if overall is none or overall == some(median) {
+      line == area_line(area, minimum, :levels(standard, median))
+    }
+  }
+}
+
+proof fn neighborhood_line_is_area_line(
+  area: Area,
+  own: Estimate?,
+  minimum: Int,
+  standard: Standard,
+  overall: PrintedRatio?,
+) {
+  require is_estimated(own, area.used, minimum, standard)
+  require if own is not none { overall is not none }
+
+  spec line = level_line(area, own, standard, relative_word(own, overall))
+  claim is_level_line(line.bytes, area, minimum, standard, overall)
+
+  prove every median: Int {
+    if overall is none or overall == some(median) {
+      line == area_line(area, minimum, :levels(standard, median))
+    }
+  } by {
+    if overall is none or overall == some(median) {
+      relative_word_is_column(area.used, own, minimum, standard, overall, median)
+      level_line_is_area_line(area, own, minimum, standard, relative_word(own, overall), median)
+    }
+  }
 }
 
 proof fn relative_word_is_column(
