@@ -120,21 +120,26 @@ test "the leftmost mistake is reported, and a missing date last" {
 // Each option, a good value for each, and some arguments that look like one or the other.
 const vocabulary: List<Text> = [
   "--date", "--rate", "--trim", "--min", "--cod", "--trimmed", "--level", "--tolerance",
-  "--confidence", "--limits", "2024-01-01", "3", "7", "-7", "-", "--min ", "",
+  "--confidence", "--limits", "2024-01-01", "3", "7", "-7", "90", "3,7", "-", "--min ", "",
 ]
 
+// Each option that takes a value, with every word of `vocabulary` that it accepts.
 const good_values: List<(Text, Text)> = [
   ("--date", "2024-01-01"),
   ("--rate", "3"),
   ("--rate", "7"),
   ("--rate", "-7"),
+  ("--rate", "90"),
   ("--trim", "3"),
   ("--limits", "3,7"),
   ("--min", "3"),
   ("--min", "7"),
+  ("--min", "90"),
   ("--cod", "7"),
+  ("--cod", "90"),
   ("--level", "3"),
   ("--level", "7"),
+  ("--level", "90"),
   ("--tolerance", "3"),
   ("--tolerance", "7"),
   ("--confidence", "90"),
@@ -166,8 +171,8 @@ fn modeled(words: [Text]) -> Text {
 
   date = given.get("--date") else return "missing-date"
   t = if given.has("--trim") { 6 } else { 3 }
-  believable = given.get("--limits") else "none"
-  limits = "{believable} {given.get("--min") else "5"} {given.get("--cod") else "15"}"
+  limits = given.get("--limits") else "none"
+  thresholds = "{given.get("--min") else "5"} {given.get("--cod") else "15"}"
   reads_file = (given.get("FILE") else "-") != "-"
   z = if given.has("--confidence") { 1645 } else { 1960 }
   output = if given.get("--level") is some(level) {
@@ -178,7 +183,7 @@ fn modeled(words: [Text]) -> Text {
     "report"
   }
 
-  "{date} {given.get("--rate") else "0"} {t} {limits} {output} {reads_file}"
+  "{date} {given.get("--rate") else "0"} {t} {limits} {thresholds} {output} {reads_file}"
 }
 
 fn parsed(words: [Text]) -> Text {
@@ -186,8 +191,8 @@ fn parsed(words: [Text]) -> Text {
     return e.message().cut(':').0
   }
 
-  believable = chosen.trim.limits.map(given => "{given.low},{given.high}") else "none"
-  limits = "{believable} {chosen.minimum} {chosen.cod_limit}"
+  limits = chosen.trim.limits.map(given => "{given.low},{given.high}") else "none"
+  thresholds = "{chosen.minimum} {chosen.cod_limit}"
   reads_file = chosen.file is not none
   output = match chosen.output {
     :report => "report"
@@ -195,10 +200,10 @@ fn parsed(words: [Text]) -> Text {
     :level_report(standard) => "{standard.level} {standard.tolerance} {standard.confidence.z}"
   }
 
-  "{chosen.date} {chosen.rate} {chosen.trim.t} {limits} {output} {reads_file}"
+  "{chosen.date} {chosen.rate} {chosen.trim.t} {limits} {thresholds} {output} {reads_file}"
 }
 
-test "any four of these pieces, in any order, are read as a plain model reads them" {
+test "any four arguments or options with values, in any order, are read as a plain model reads them" {
   pieces = vocabulary.map(word => List.filled(1, word))
     + good_values.map(((option, value)) => [option, value])
     + [[]]
