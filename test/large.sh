@@ -1,6 +1,13 @@
 #!/bin/sh
 # Runs a million sales with the most extreme amounts through the built program, $PROGRAM.
 set -eu
+. "$(dirname "$0")/helpers.sh"
+
+# Runs a command that has to refuse its input, with exactly the file `expected` on standard error.
+expect_refused() {
+  expect_failure 1 "$@"
+  cmp expected err || fail "$*: expected $(head -n 5 expected), but got: $(head -n 5 err)"
+}
 
 # Of each ten sales in "high", eight have the largest ratio, and the other two are outliers.
 # "low" has the smallest ratio and the largest price.
@@ -46,11 +53,7 @@ cmp expected out
 # Nearly all of the ranked ratios are beyond these limits, and each such line is named.
 awk -F, 'NR > 1 && $5 > 20000 { print "line " NR ": beyond-limits" }' ranked.csv > expected
 for output in '' '--level 100' --trimmed; do
-  code=0
-  "$PROGRAM" --date 2024-01-01 --limits 0,200 $output ranked.csv > out 2> err || code=$?
-  [ "$code" = 1 ]
-  [ ! -s out ]
-  cmp expected err
+  expect_refused "$PROGRAM" --date 2024-01-01 --limits 0,200 $output ranked.csv
 done
 
 # At a hundred times the price, the 99999 lowest and the 100000 highest are beyond these limits,
@@ -80,16 +83,10 @@ cut -d, -f1-5 out | cmp expected -
 
 # An id is remembered however long ago it was seen, and a bad last line leaves no report.
 { cat sales.csv; echo h0,high,2024-01-01,1,1; } > repeated.csv
-code=0
-"$PROGRAM" --date 2024-01-01 repeated.csv > out 2> err || code=$?
-[ "$code" = 1 ]
-[ ! -s out ]
-[ "$(cat err)" = 'line 1000002: repeated-id' ]
+echo 'line 1000002: repeated-id' > expected
+expect_refused "$PROGRAM" --date 2024-01-01 repeated.csv
 
 # A line has no limit on its length.
 { head -n 1 sales.csv; head -c 50000000 /dev/zero | tr '\0' a; echo ,N,2024-01-01,1,1; } > long.csv
-code=0
-"$PROGRAM" --date 2024-01-01 long.csv > out 2> err || code=$?
-[ "$code" = 1 ]
-[ ! -s out ]
-[ "$(cat err)" = 'line 2: bad-id' ]
+echo 'line 2: bad-id' > expected
+expect_refused "$PROGRAM" --date 2024-01-01 long.csv

@@ -1,21 +1,13 @@
 #!/bin/sh
 # Tests the output and exit codes of the built program, $PROGRAM. It runs in an empty folder.
 set -eu
+. "$(dirname "$0")/helpers.sh"
 
-# Runs a command, saves what it prints in the files out and err, and checks its exit code.
-expect_exit() {
-  expected_code=$1
-  shift
-  code=0
-  "$@" > out 2> err || code=$?
-  if [ "$code" != "$expected_code" ]; then
-    echo "$*: expected exit code $expected_code, but got $code: $(cat err)"
-    exit 1
-  fi
-}
-
-expect_text() {
-  grep -qF -- "$2" "$1" || { echo "expected '$2' in $1, but got: $(cat "$1")"; exit 1; }
+# Runs a command that has to fail as unreadable, where SPEC.md lets one more line come first.
+expect_unreadable_last() {
+  expect_failure 3 "$@"
+  [ "$(wc -l < err)" -le 2 ] && tail -n 1 err | grep -q '^unreadable' \
+    || fail "$*: expected unreadable after at most one other line, but got: $(cat err)"
 }
 
 cat > sales.csv <<END
@@ -56,14 +48,6 @@ if [ -w /dev/full ]; then
   expect_exit 3 sh -c '"$PROGRAM" --date 2024-01-01 sales.csv > /dev/full'
   expect_text err unwritable
 fi
-
-# Runs a command that has to fail as unreadable, where SPEC.md lets one more line come first.
-expect_unreadable_last() {
-  expect_exit 3 "$@"
-  [ ! -s out ]
-  [ "$(wc -l < err)" -le 2 ]
-  tail -n 1 err | grep -q '^unreadable'
-}
 
 # No more files can be opened.
 expect_unreadable_last sh -c 'ulimit -n 3; exec "$PROGRAM" --date 2024-01-01 sales.csv'
