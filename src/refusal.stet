@@ -34,7 +34,6 @@ pub fn refuse_beyond_limits(groups: Groups, sales: [Sale], trim: Trim) {
 
   line_numbers = lines_to_refuse(groups, sales, trim)
   if line_numbers.size > 0 { fail BeyondLimits { line_numbers } }
-  proof all_are_within_caps(groups, sales, trim)
 }
 
 fn lines_to_refuse(groups: Groups, sales: [Sale], trim: Trim) -> List<Int> {

@@ -125,7 +125,6 @@ proof fn overall_is_known(
 
   spec all = range_list(0, studied.sales.size)
   figures_ignore_order(whole.used, used_among(studied.sales, studied.trim, all))
-  prove every area in studied.neighborhoods { area.used.size <= whole.used.size }
 }
 
 // Whether this is a neighborhood's line in the level report. If `*` has no printed median, the
@@ -163,23 +162,9 @@ proof fn neighborhood_line_is_area_line(
     }
   } by {
     if overall is none or overall == some(median) {
-      relative_word_is_column(area.used, own, minimum, standard, overall, median)
       level_line_is_area_line(area, own, minimum, standard, relative_word(own, overall), median)
     }
   }
-}
-
-proof fn relative_word_is_column(
-  used: [Valuation],
-  own: Estimate?,
-  minimum: Int,
-  standard: Standard,
-  overall: PrintedRatio?,
-  median: Int,
-) {
-  require is_estimated(own, used, minimum, standard)
-  require if own is not none { overall is some(printed) and printed == median }
-  claim relative_word(own, overall).bytes == relative_column(used, minimum, standard, median)
 }
 
 proof fn level_line_is_area_line(

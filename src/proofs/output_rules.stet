@@ -59,12 +59,6 @@ proof fn names_are_among(a: Study, b: Study) {
   prove every area in a.neighborhoods { members(b.sales, area.name.bytes).size > 0 } by {
     same_members(a.sales, b.sales, area.name.bytes)
   }
-
-  prove every area in a.neighborhoods {
-    any sale in b.sales { sale.neighborhood.bytes == area.name.bytes }
-  }
-
-  prove every area in a.neighborhoods { b.neighborhoods.map(other => other.name).has(area.name) }
 }
 
 proof fn same_neighborhood_line(a: Study, b: Study, name: [u8], minimum: Int, columns: Columns) {
@@ -82,8 +76,10 @@ proof fn same_members(a: [Sale], b: [Sale], name: [u8]) {
 
   members_when_anonymous(a, name)
   members_when_anonymous(b, name)
+
+  // Both sides are the same filter, of two orders of one list.
   members_by_filter(anonymous(a), name)
-  members_by_filter(anonymous(b), name)
+  members_by_filter(anonymous(b), name)  // The prover can find this one, but a reader expects it.
 }
 
 proof fn members_when_anonymous(sales: [Sale], name: [u8]) {

@@ -130,7 +130,6 @@ proof fn trimmed_if_picked(sales: [Sale], trim: Trim, name: [u8], index: Int) {
   claim is_trimmed(sales, trim, own[index]) == is_picked(ratios_in(sales, name), trim, index)
 
   prove own.find(own[index]) == index
-  prove sales[own[index]].neighborhood.bytes == name
 }
 
 proof fn used_are_within_limits(area: Area, sales: [Sale], trim: Trim) {
