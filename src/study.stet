@@ -102,7 +102,7 @@ pub fn Study.new(sales: [Sale], trim: Trim) -> Study {
   Study { sales, trim, neighborhoods: trim_neighborhoods(groups, sales, trim) }
 }
 
-fn trim_neighborhoods(groups: Groups, sales: [Sale], trim: Trim) -> List<Area> {
+fn trim_neighborhoods(take groups: Groups, sales: [Sale], trim: Trim) -> List<Area> {
   proved require are_groups_of(groups, sales)
   proved require every name, _ in groups {
     not has_too_many_beyond(ratios_in(sales, name.bytes), trim)
@@ -113,6 +113,7 @@ fn trim_neighborhoods(groups: Groups, sales: [Sale], trim: Trim) -> List<Area> {
 
   var areas = groups.map((name, positions) => trim_neighborhood(name, positions, sales, trim))
   proof areas_match_groups(areas, groups, sales, trim)
+  drop(groups)  // With many neighborhoods, the sort needs the room.
   areas.sort_by(area => area.name[..])
   areas
 }
