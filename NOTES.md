@@ -1,7 +1,7 @@
 # Notes
 
 ## Rules that must always hold
-1. **Trimming and the limits.** Only outliers are trimmed, first those beyond the limits and then the farthest, and a neighborhood never loses more than a fifth of its sales. With trimming on, no sale beyond the limits counts in any figure: either it's trimmed, or the run fails with `beyond-limits`. A run fails so only if trimming is on and some neighborhood has more such sales than its cap, and removing the named lines always cures it (P1, P12 to P14).
+1. **Trimming and the limits.** Only outliers are trimmed, first those beyond the limits and then the farthest, and a neighborhood never loses more than a fifth of its sales. With trimming on, no sale beyond the limits counts in any figure: either it's trimmed, or the run fails with `beyond-limits`. That failure comes only if trimming is on and some neighborhood has more such sales than its cap, and removing the named lines always cures it (P1, P12 to P14).
 2. **Counting.** No sale is lost or counted twice, and `*` pools exactly the used sales. A trimmed sale counts as trimmed in both reports, is in no figure, and is in the trimmed list once (P5, P11, R8).
 3. **Prices.** A price is adjusted to the nearest unit, and a sale whose price would vanish is refused, never studied (P2).
 4. **Figures.** Every figure is exact, however large the amounts, and none is published from fewer sales than the minimum. A line's counts and median are the same in both reports, and a printed interval contains the printed median (P4, P8).
