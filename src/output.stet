@@ -75,7 +75,7 @@ pub fn level_report(studied: Study, minimum: Minimum, standard: Standard) -> Tex
   text
 }
 
-fn neighborhood_level_line(
+inline fn neighborhood_level_line(
   area: Area,
   minimum: Minimum,
   standard: Standard,

@@ -43,7 +43,7 @@ pub fn InputError.message(self) -> Text {
 }
 
 // How a failure names the line of a sale.
-pub fn line_message(line_number: Int, code: Str) -> Text { "line {line_number}: {code}" }
+pub inline fn line_message(line_number: Int, code: Str) -> Text { "line {line_number}: {code}" }
 
 const byte_order_mark: [u8] = [0xEF, 0xBB, 0xBF]
 
